@@ -1,0 +1,102 @@
+// Groups the forms of a word under one headword, by the librarian's table of endings and spellings.
+import csv
+import ./mistake { Mistake }
+import ./sheet
+import ./words
+
+// `replacement` restores what the ending took from the stem, as in сургууль and сургуулийн.
+data Ending { letters: Text, replacement: Text }
+
+pub type Forms {
+  endings: List<Ending> = [],          // longest first
+  spellings: Map<Text, Text> = Map(),  // from an alternate spelling to the usual one
+  usual_spellings: Set<Text> = Set(),
+  whole_words: Set<Text> = Set(),  // words that only look as if they had an ending
+}
+
+data Row { kind: Text, form: Text, base: Text? }
+Row is csv.Csv
+
+pub fn Forms.parse(text: Str) -> Forms {
+  var forms = Forms {}
+  for (line, row) in sheet.rows<Row>(text) {
+    form = one_word(row.form, line)
+    base = row.base.map(cell => one_word(cell, line))
+    match (row.kind.lower_ascii(), base) {
+      ("ending", _) => forms.endings.push(Ending { letters: form, replacement: base else "" })
+      ("spelling", some(usual)) => forms.add_spelling(form, usual, line)
+      ("spelling", none) => fail Mistake { line, message: "a spelling needs a base" }
+      ("word", none) => _ = forms.whole_words.add(form)
+      ("word", some(_)) => fail Mistake { line, message: "a word can't have a base" }
+      else => fail Mistake { line, message: "the kind must be ending, spelling or word" }
+    }
+  }
+
+  forms.endings.sort_by(ending => -ending.letters.size)
+  forms
+}
+
+fn one_word(cell: Str, line: Int) -> Text {
+  [word] = words.list(cell) else fail Mistake { line, message: "\"{cell}\" isn't one word" }
+  word
+}
+
+fn Forms.add_spelling(edit self, alternate: Str, usual: Str, line: Int) {
+  if @spellings.get(alternate) is some(other) and other != usual {
+    fail Mistake { line, message: "\"{alternate}\" is already a spelling of \"{other}\"" }
+  }
+
+  if alternate == usual or @spellings.has(usual) or @usual_spellings.has(alternate) {
+    fail Mistake { line, message: "a word can't be both a spelling's form and a spelling's base" }
+  }
+
+  @spellings[alternate] = usual
+  _ = @usual_spellings.add(usual)
+}
+
+fn Forms.respell(self, word: Str) -> Text { @spellings.get(word) else word }
+
+// Returns the word that `form` is listed under. `vocabulary` has every word in the texts.
+pub fn Forms.headword(self, form: Str, vocabulary: Set<Text>) -> Text {
+  var word = @respell(form), visited = List<Text>()
+  while @base(word, vocabulary) is some(base) {
+    visited.push(word)
+
+    // Replacements can lead in a circle, all of whose words have to agree on one headword.
+    if visited.find(base) is some(start) {
+      return visited[start..].min() else panic("the circle includes `base`")
+    }
+
+    word = base
+  }
+
+  word
+}
+
+// Takes off as few endings as will leave a known word. Without that test, хот would be listed under
+// хо, along with every other word that happens to look like хо and an ending.
+fn Forms.base(self, word: Str, vocabulary: Set<Text>) -> Text? {
+  if @whole_words.has(word) { return none }
+
+  var stems: List<Str> = [word], tried = 0
+  while tried < stems.size {
+    longer = word[..stems[tried].size]
+    tried += 1
+    for ending in @endings {
+      stem = longer.strip_suffix(ending.letters) else continue
+      if stem.is_empty() { continue }
+      base = @respell("{stem}{ending.replacement}")
+      if base != word and @can_be_base(base, vocabulary) { return base }
+      if ending.replacement.is_empty() and not stems.has(stem) { stems.push(stem) }
+    }
+  }
+
+  none
+}
+
+// A single letter in a text is usually an initial or the label of an exercise.
+fn Forms.can_be_base(self, word: Str, vocabulary: Set<Text>) -> Bool {
+  (vocabulary.has(word) and word.char_count() > 1)
+    or @whole_words.has(word)
+    or @usual_spellings.has(word)
+}

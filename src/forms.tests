@@ -1,0 +1,62 @@
+const mongolian = """
+  kind,form,base
+  ending,ын,
+  ending,ууд,
+  ending,аас,
+  ending,д,
+  ending,т,
+  ending,ийн,
+  ending,ийн,ь
+  spelling,компютер,компьютер
+  word,ард,
+  word,морь,
+  """
+
+fn headwords(text: Str, rules: Str = mongolian) -> Text {
+  forms = Forms.parse(rules)
+  vocabulary = Set.of(words.list(text))
+  words.list(text).map(form => forms.headword(form, vocabulary)).join(" ")
+}
+
+test "endings come off, even several in a row" {
+  expect headwords("номын Ном номуудаас") == "ном ном ном"
+  expect headwords("номуудаас номууд ном") == "ном ном ном"
+}
+
+test "an ending can have a replacement" {
+  expect headwords("сургуулийн сургууль") == "сургууль сургууль"
+}
+
+test "an ending stays unless a known word is left" {
+  expect headwords("хот номын морийн од о ын") == "хот номын морь од о ын"
+}
+
+test "a whole word keeps what looks like an ending" {
+  expect headwords("ар ард ардын") == "ар ард ард"
+}
+
+test "an alternate spelling joins the usual one, with or without an ending" {
+  expect headwords("компютер компютерийн") == "компьютер компьютер"
+}
+
+test "replacements that lead in a circle make one group" {
+  rules = "Kind;Form;Base\r\nending;ж;х\r\n;;\r\nending;х;ж\r\n"
+  expect headwords("унших уншиж", rules) == "уншиж уншиж"
+}
+
+fn complaint(rows: Str) -> Text {
+  _ = Forms.parse("kind,form,base\n{rows}") catch e { return "{e.line}: {e.message}" }
+  "none"
+}
+
+test "a mistake in the table is reported with its line" {
+  expect complaint("suffix,ын,") == "2: the kind must be ending, spelling or word"
+  expect complaint("ending,ын ийн,") == "2: \"ын ийн\" isn't one word"
+  expect complaint("ending,,") == "2: \"\" isn't one word"
+  expect complaint("spelling,аа,") == "2: a spelling needs a base"
+  expect complaint("word,аа,бб") == "2: a word can't have a base"
+  expect complaint("spelling,аа,бб\nspelling,аа,вв") == "3: \"аа\" is already a spelling of \"бб\""
+  expect complaint("spelling,аа,бб\n" + each("spelling,бб,вв", "spelling,вв,аа", "spelling,вв,вв"))
+    == "3: a word can't be both a spelling's form and a spelling's base"
+  expect complaint("ending,ын,\nending,\"ын").starts_with("3: ")
+}
