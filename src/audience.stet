@@ -1,0 +1,47 @@
+// Who a book or a passage is for. In a text, everything between [[ and ]] is for teachers.
+import ./mistake { Mistake }
+
+pub type Audience = students | teachers
+
+pub data Passage { audience: Audience, text: Text }
+
+spec fn as_written(passage: Passage) -> [u8] {
+  match passage.audience {
+    :students => passage.text.bytes
+    :teachers => "[[".bytes + passage.text.bytes + "]]".bytes
+  }
+}
+
+// Divides a text at its marks. Marks that don't pair up are refused, since a guess at what was
+// meant could show students the answers.
+pub fn passages(text: Str) -> List<Passage> {
+  claim if succeeds {
+    result.flat_map(passage => as_written(passage)) == text.bytes
+  }
+
+  claim if succeeds {
+    every passage in result {
+      not passage.text.contains("[[") and not passage.text.contains("]]")
+    }
+  }
+
+  var found = List<Passage>(), rest = text
+  loop {
+    (shown, after_opening) = rest.cut_text("[[")
+    if shown.contains("]]") { fail unpaired(text, rest, "]]") }
+    found.push(Passage { audience: :students, text: shown })
+
+    marked = after_opening else return found
+    (hidden, some(after_closing)) = marked.cut_text("]]") else fail unpaired(text, rest, "[[")
+    if hidden.contains("[[") { fail unpaired(text, rest, "[[") }
+    found.push(Passage { audience: :teachers, text: hidden })
+    rest = after_closing
+  }
+}
+
+// Reports the first `mark` in `rest`, which is the end of `text`.
+fn unpaired(text: Str, rest: Str, mark: Str) -> Mistake {
+  (before, _) = rest.cut_text(mark)
+  line = 1 + text.count("\n") - rest.count("\n") + before.count("\n")
+  Mistake { line, message: "this {mark} has no partner, so it isn't clear what's for teachers" }
+}
