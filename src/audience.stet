@@ -12,6 +12,8 @@ spec fn as_written(passage: Passage) -> [u8] {
   }
 }
 
+spec fn has_no_mark(text: Str) -> Bool { not text.contains("[[") and not text.contains("]]") }
+
 // Divides a text at its marks. Marks that don't pair up are refused, since a guess at what was
 // meant could show students the answers.
 pub fn passages(text: Str) -> List<Passage> {
@@ -20,13 +22,14 @@ pub fn passages(text: Str) -> List<Passage> {
   }
 
   claim if succeeds {
-    every passage in result {
-      not passage.text.contains("[[") and not passage.text.contains("]]")
-    }
+    every passage in result { has_no_mark(passage.text) }
   }
 
   var found = List<Passage>(), rest = text
   loop {
+    invariant found.flat_map(passage => as_written(passage)) + rest.bytes == text.bytes
+    invariant every passage in found { has_no_mark(passage.text) }
+
     (shown, after_opening) = rest.cut_text("[[")
     if shown.contains("]]") { fail unpaired(text, rest, "]]") }
     found.push(Passage { audience: :students, text: shown })
