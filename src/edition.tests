@@ -1,0 +1,12 @@
+import ./fixtures
+
+fn seen_by(readers: Audience) -> List<Text> {
+  library = [
+    fixtures.book("Түлхүүр", "хариу", :teachers),
+    fixtures.book("Ном", " но[[нууц]]м\r\n\r\nус\rгал"),
+  ]
+  Edition(library, readers).books.map(book => book.paragraphs().join("|"))
+}
+
+expect seen_by(:students) == ["но|м|ус|гал"]
+expect seen_by(:teachers) == ["хариу", "но|нууц|м|ус|гал"]
