@@ -4,3 +4,5 @@ pub const library = "Номын сан"
 pub const teachers_only = "Зөвхөн багшид"
 pub const previous = "Өмнөх"
 pub const next = "Дараах"
+
+pub fn grades(numbers: [Size]) -> Text { "{numbers.map(number => "{number}").join(", ")}-р анги" }

@@ -1,0 +1,84 @@
+// The pages on which a book is read.
+import markup
+import ./address { Address, Section }
+import ./catalog { Card }
+import ./edition { Book }
+import ./labels
+import ./pages { Layout, Page, Series }
+
+// A place in a book: one of its paragraphs, and a byte offset in that.
+pub data Place { paragraph: Size, offset: Size }
+pub Place is Ordered
+
+// A block is a paragraph, or a piece of one that's too long for a page.
+data Block { start: Place, page: Int }
+
+// Says which page each place in a book is on.
+pub type Contents { address: Address, blocks: List<Block> }
+
+pub fn address_of(book_number: Size) -> Address { Address { section: :books, series: book_number } }
+
+pub fn lay_out(layout: Layout, book_number: Size, book: Book) -> (List<Page>, Contents) {
+  series = Series { address: address_of(book_number), title: book.card.title }
+  room = layout.room(series) - pages.size_of(block_row(Size.largest(), ""))
+
+  var rows: List<Html> = ["<p>{details(book.card)}</p>\n"], starts = List<Place>()
+  for paragraph, text in book.paragraphs() {
+    var offset = 0
+    for piece in cut_to_fit(text, room) {
+      rows.push(block_row(starts.size, piece))
+      starts.push(Place { paragraph, offset })
+      offset += piece.size
+    }
+  }
+
+  laid_out = layout.paginate(series, rows)
+  var page_of_row = List<Int>()
+  for index, page in laid_out { page_of_row.grow_by(page.row_count, index + 1) }
+
+  // The row of details comes before the first block.
+  blocks = List.filled_by(starts.size, at => Block { start: starts[at], page: page_of_row[at + 1] })
+  (laid_out, Contents { address: series.address, blocks })
+}
+
+pub fn Contents.link_from(self, source: Section, place: Place) -> Text {
+  number = @blocks.partition_point(block => block.start <= place) - 1
+  "{@address.link_from(source, @blocks[number].page)}#p{number}"
+}
+
+pub fn details(card: Card) -> Html {
+  author = if card.author is some(name) { "{name} · " } else { "" }
+  "<small>{author}{card.subjects.join(", ")} · {labels.grades(card.grades)}</small>"
+}
+
+fn block_row(number: Int, text: Str) -> Html { "<p id='p{number}'>{text}</p>\n" }
+
+fn cut_to_fit(paragraph: Str, room: Int) -> List<Str> {
+  claim result.flat_map(piece => piece.bytes) == paragraph.bytes
+
+  var pieces = List<Str>(), rest = paragraph
+  while not rest.is_empty() {
+    invariant pieces.flat_map(piece => piece.bytes) + rest.bytes == paragraph.bytes
+
+    end = first_piece_size(rest, room)
+    pieces.push(rest[..end])
+    rest = rest[end..]
+  }
+
+  pieces
+}
+
+// A piece ends after a space if it can. It has at least one character even if there's no room for
+// that, which `paginate` then reports.
+fn first_piece_size(text: Str, room: Int) -> Size {
+  var piece = text.first_bytes(room)
+  while not piece.is_empty() and escaped_size(piece) > room {
+    piece = piece.first_bytes(piece.size * room / escaped_size(piece))
+  }
+
+  if piece.size == text.size { return text.size }
+  if piece.is_empty() { return text.first_chars(1).size }
+  if piece.bytes.find_last(' ') is some(space) { space + 1 } else { piece.size }
+}
+
+fn escaped_size(text: Str) -> Size { pages.size_of("{text}") }
