@@ -2,6 +2,8 @@
 
 pub const library = "Номын сан"
 pub const teachers_only = "Зөвхөн багшид"
+pub const by_subject = "Хичээлээр"
+pub const by_grade = "Ангиар"
 pub const previous = "Өмнөх"
 pub const next = "Дараах"
 
