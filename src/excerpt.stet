@@ -1,0 +1,41 @@
+// A short passage around one occurrence of a word.
+import ./words { Span }
+
+// About 40 Cyrillic letters.
+const context_bytes = 80
+
+pub data Excerpt { before: Str, word: Str, after: Str }
+
+pub fn around(paragraph: Str, span: Span) -> Excerpt {
+  claim result.word == paragraph[span.start..span.end]
+  claim paragraph[..span.start].ends_with(result.before)
+  claim paragraph[span.end..].starts_with(result.after)
+  claim result.before.size <= 80 and result.after.size <= 80
+
+  // Nobody is shown a sentence that the book doesn't have.
+  claim paragraph.bytes.contains(result.before.bytes + result.word.bytes + result.after.bytes)
+
+  before = last_words(paragraph[..span.start])
+  word = paragraph[span.start..span.end]
+  after = first_words(paragraph[span.end..])
+  prove appears_at(paragraph, before.bytes + word.bytes + after.bytes, span.start - before.size)
+  Excerpt { before, word, after }
+}
+
+// These two only cut at a space, so an excerpt never shows part of a word.
+fn last_words(text: Str) -> Str {
+  if text.size <= context_bytes { return text }
+  text.last_bytes(context_bytes).cut(' ').1 else ""
+}
+
+fn first_words(text: Str) -> Str {
+  if text.size <= context_bytes { return text }
+  (kept, some(_)) = text.first_bytes(context_bytes).cut_last(' ') else return ""
+  kept
+}
+
+// How good an excerpt this occurrence would make. A word with text on both sides says more than one
+// in a heading or a list.
+pub fn quality(paragraph: Str, span: Span) -> Int {
+  min(span.start, context_bytes) + min(paragraph.size - span.end, context_bytes)
+}

@@ -1,0 +1,14 @@
+fn shown(paragraph: Str, word_number: Size) -> Text {
+  found = around(paragraph, words.spans(paragraph)[word_number])
+  "{found.before}<{found.word}>{found.after}"
+}
+
+test "a short paragraph is quoted whole, as it's written" {
+  expect shown("Тэр  «НОМ» уншив.", 1) == "Тэр  «<НОМ>» уншив."
+}
+
+test "a long paragraph is cut between words" {
+  expect shown("{"сургууль ".repeat(20)}ном{" сургууль".repeat(20)}", 20)
+    == "{"сургууль ".repeat(4)}<ном>{" сургууль".repeat(4)}"
+  expect shown("{"а".repeat(50)}-ном-{"а".repeat(50)}", 1) == "<ном>"
+}
