@@ -100,3 +100,6 @@ fn Forms.can_be_base(self, word: Str, vocabulary: Set<Text>) -> Bool {
     or @whole_words.has(word)
     or @usual_spellings.has(word)
 }
+
+// Every word that a spelling in the table names, whether or not a text has it.
+pub fn Forms.listed_spellings(self) -> List<Text> { @spellings.keys() + @usual_spellings.keys() }

@@ -1,0 +1,42 @@
+import ./fixtures { book }
+
+fn entries_of(books: [Book]) -> List<Entry> {
+  word_forms = Forms.parse("kind,form,base\nending,ын,\nspelling,овол,өвөл\nspelling,зунн,зун")
+  build(books, word_forms, Alphabet.parse("н о ө с у"))
+}
+
+// The titles and counts under ном, in order.
+fn ranking(books: [Book]) -> Text {
+  entries = entries_of(books)
+  entry = entries.first_where(each => each.headword == "ном") else return ""
+  entry.matches.map(found => "{books[found.book].card.title} {found.count}").join(", ")
+}
+
+test "an entry gathers a word's forms, and spellings that no book uses" {
+  expect entries_of([book("А", "Ус Номын өвөл ном НОМ")]).map(entry => entry.forms.join(" "))
+    == ["ном номын", "өвөл овол", "ус"]
+}
+
+test "more uses rank higher, in any form" {
+  expect ranking([book("А", "ном ус ус"), book("Б", "ус"), book("В", "Ном номын ус")]) == "В 2, А 1"
+}
+
+test "a word in the title outranks any count" {
+  expect ranking([book("А", "ном ном ном"), book("Номын сан", "ном ус ус")]) == "Номын сан 1, А 3"
+}
+
+test "a book about the word outranks a long one and a leaflet" {
+  long = book("Урт", "ном ".repeat(6) + "ус ".repeat(1000))
+  expect ranking([long, book("Хуудас", "ном"), book("Гол", "ном ус ус ".repeat(5))])
+    == "Гол 5, Урт 6, Хуудас 1"
+}
+
+expect ranking([book("А", "ном"), book("Б", "ном")]) == "А 1, Б 1"
+expect entries_of([]).is_empty()
+expect entries_of([book("А", "")]).is_empty()
+
+test "the first occurrence with the most text around it is quoted" {
+  entries = entries_of([book("А", "Ном\nус ном ус\nус ном ус")])
+  expect entries[0].matches[0].quoted
+    is Occurrence { paragraph: 1, span: Span { start: 5, end: 11 }, .. }
+}
