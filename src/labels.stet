@@ -3,6 +3,7 @@
 pub const library = "Номын сан"
 pub const teachers_only = "Зөвхөн багшид"
 pub const found = "Олдсон номууд"
+pub const by_word = "Үг хайх"
 pub const by_subject = "Хичээлээр"
 pub const by_grade = "Ангиар"
 pub const previous = "Өмнөх"

@@ -28,7 +28,10 @@ fn run(options: Options) {
 
 fn publish(source: Library, readers: Audience, folder: cli.File, max_bytes: Size) {
   visible = Edition(source.books, readers)
-  totals = output.save(folder.path(), save => site.build(visible, source.alphabet, max_bytes, save))
+  totals = output.save(
+    folder.path(),
+    save => site.build(visible, source.alphabet, source.forms, max_bytes, save),
+  )
 
   books = visible.books.size.with_noun("book", "books")
   page_count = totals.pages.with_noun("page", "pages")

@@ -38,6 +38,17 @@ test "the front page leads to a shelf, and the shelf to a book" with scenarios {
   })
 }
 
+test "the front page leads to a letter, the letter to a word, and the word to its place"
+    with scenarios {
+  with_library(() => {
+    expect run_command("in out").exit_code == 0
+    expect file_has("out/index.html", "href='find/0/0-1.html'>Н</a>")
+    expect file_has("out/find/0/0-1.html", "href='../../words/0/0-1.html#w0'>номын</a> (ном)")
+    expect file_has("out/words/0/0-1.html", "href='../../books/0/0-1.html#p0'>Үлгэр</a>")
+    expect file_has("out/words/0/0-1.html", "<q>Номын <b>ном</b></q>")
+  })
+}
+
 test "a text that can't be used is reported, and nothing is built" with scenarios {
   with_library(() => {
     write_file("in/a.txt", "ном\n[[нууц]")

@@ -2,37 +2,65 @@
 import markup
 import ./address { Address }
 import ./alphabet { Alphabet }
-import ./edition { Edition }
+import ./edition { Book, Edition }
+import ./forms { Forms }
+import ./index
 import ./labels
+import ./lookup
 import ./pages { Layout, Page, Series }
 import ./reading
+import ./results { Source }
 import ./shelves { Shelf }
 
-// Passes each series of pages to `save` as it's made, since together they're many times the size of
-// the books.
-pub fn build<E>(visible: Edition, letters: Alphabet, max_bytes: Size, save: fn([Page]) fails E) {
+// Passes pages to `save` as they're made, since together they're many times the size of the books.
+pub fn build<E>(
+  visible: Edition,
+  letters: Alphabet,
+  word_forms: Forms,
+  max_bytes: Size,
+  save: fn([Page]) fails E,
+) {
   layout = Layout { readers: visible.readers, max_bytes }
-  cards = visible.books.map(book => book.card)
+  sources = build_books(layout, visible.books, save)
 
-  for number, book in visible.books {
-    (book_pages, _) = reading.lay_out(layout, number, book)
+  entries = index.build(visible.books, word_forms, letters)
+  links = results.build(layout, entries, sources, save)
+  finder = lookup.build(layout, entries, links, letters)
+  save(finder.pages)
+
+  front_rows =
+    section(labels.by_word, finder.front_rows) + build_shelves(layout, visible.books, letters, save)
+  save(layout.paginate(Series { address: address.front, title: labels.library }, front_rows))
+}
+
+fn build_books<E>(layout: Layout, books: [Book], save: fn([Page]) fails E) -> List<Source> {
+  var sources = List<Source>()
+  for number, book in books {
+    (book_pages, contents) = reading.lay_out(layout, number, book)
     save(book_pages)
+    sources.push(Source { card: book.card, paragraphs: book.paragraphs(), contents })
   }
 
+  sources
+}
+
+// Returns the front page's links to the shelves.
+fn build_shelves<E>(
+  layout: Layout,
+  books: [Book],
+  letters: Alphabet,
+  save: fn([Page]) fails E,
+) -> List<Html> {
+  cards = books.map(book => book.card)
   subjects = shelves.by_subject(cards, letters)
   grades = shelves.by_grade(cards)
   for number, shelf in subjects + grades {
-    save(
-      layout.paginate(
-        Series { address: shelf_address(number), title: shelf.name },
-        shelf.rows(cards),
-      )
-    )
+    series = Series { address: shelf_address(number), title: shelf.name }
+    save(layout.paginate(series, shelf.rows(cards)))
   }
 
-  front_rows = section(labels.by_subject, shelf_keys(subjects, 0))
+  section(labels.by_subject, shelf_keys(subjects, 0))
     + section(labels.by_grade, shelf_keys(grades, subjects.size))
-  save(layout.paginate(Series { address: address.front, title: labels.library }, front_rows))
 }
 
 fn shelf_address(number: Size) -> Address { Address { section: :shelves, series: number } }

@@ -1,0 +1,75 @@
+// The pages of letters and prefixes, which lead from the front page to each word.
+import markup
+import unicode
+import ./address { Address, Section }
+import ./alphabet { Alphabet }
+import ./index { Entry }
+import ./pages { Layout, Page, Series }
+import ./prefixes { Node, Word }
+
+pub data Lookup { front_rows: List<Html>, pages: List<Page> }
+
+// `links` has the link to each entry's results.
+pub fn build(layout: Layout, entries: [Entry], links: [Text], letters: Alphabet) -> Lookup {
+  var word_rows = Map<Text, Html>()
+  for form, position in index.positions_by_form(entries) {
+    word_rows[form] = word_row(form, entries[position].headword, links[position])
+  }
+
+  in_order = word_rows.keys().sorted_by(form => letters.sort_key(form))
+  words =
+    in_order.map(form => Word { letters: form.char_list(), bytes: pages.size_of(word_rows[form]) })
+  root = prefixes.divide(words, prefix => layout.room(series(Size.largest(), prefix)))
+
+  var writer = Writer { layout, word_rows }
+  front_rows = writer.rows(root, [], :front)
+  Lookup { front_rows, pages: take writer.pages }
+}
+
+fn word_row(form: Str, headword: Str, link: Str) -> Html {
+  note = if form == headword { "" } else { " ({headword})" }
+  "<p><a href='{link}'>{form}</a>{note}</p>\n"
+}
+
+type Writer {
+  layout: Layout,
+  word_rows: Map<Text, Html>,
+  pages: List<Page> = [],
+  next_number: Size = 0,
+}
+
+// Returns the rows for this prefix, having made the pages of all the longer ones.
+fn Writer.rows(edit self, node: Node, prefix: [Char], section: Section) -> List<Html> {
+  var rows = node.words.map(word => @word_rows[spell(word.letters)])
+  for letter, branch in node.branches {
+    longer = prefix + [letter]
+    rows.push(pages.key(@add_pages(branch, longer).link_from(section), capitalized(longer)))
+  }
+
+  rows
+}
+
+fn Writer.add_pages(edit self, node: Node, prefix: [Char]) -> Address {
+  // A page with just one way on would waste a click.
+  if node.words.is_empty() and node.branches.keys() is [letter] {
+    return @add_pages(node.branches[letter], prefix + [letter])
+  }
+
+  own = series(@next_number, prefix)
+  @next_number += 1
+  rows = @rows(node, prefix, :find)
+  @pages.append(@layout.paginate(own, rows))
+  own.address
+}
+
+fn series(number: Size, prefix: [Char]) -> Series {
+  Series { address: Address { section: :find, series: number }, title: capitalized(prefix) }
+}
+
+fn capitalized(prefix: [Char]) -> Text { "{unicode.title_char(prefix[0])}{spell(prefix[1..])}" }
+
+fn spell(letters: [Char]) -> Text {
+  var text = ""
+  for letter in letters { text.push_char(letter) }
+  text
+}
