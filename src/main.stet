@@ -5,7 +5,7 @@ import system
 import ./audience { Audience }
 import ./edition { Edition }
 import ./library { BadFile, Library }
-import ./output
+import ./output { Refusal }
 import ./pages { TooLarge }
 import ./site
 
@@ -22,21 +22,23 @@ data Options {
 Options is cli.Cli { library as "LIBRARY", out as "OUT" }
 
 fn run(options: Options) {
+  output.check_replaceable(options.out.path(), :students)
   source = library.read(options.library.path())
-  publish(source, :students, options.out, options.max_bytes)
+  publish(source, :students, options.out.path(), options.max_bytes)
 }
 
-fn publish(source: Library, readers: Audience, folder: cli.File, max_bytes: Size) {
+fn publish(source: Library, readers: Audience, folder: Path, max_bytes: Size) {
   visible = Edition(source.books, readers)
   totals = output.save(
-    folder.path(),
+    folder,
+    readers,
     save => site.build(visible, source.alphabet, source.forms, max_bytes, save),
   )
 
   books = visible.books.size.with_noun("book", "books")
   page_count = totals.pages.with_noun("page", "pages")
   sizes = "{totals.bytes.with_commas()} bytes, largest {totals.largest.with_commas()}"
-  Console.print("{folder.text()}: {books} for {readers} on {page_count} ({sizes})")
+  Console.print("{folder}: {books} for {readers} on {page_count} ({sizes})")
 }
 
 fn main() -> u8 {
@@ -45,6 +47,7 @@ fn main() -> u8 {
     message: Text = match failure {
       BadFile(bad) => "{bad.path}, line {bad.mistake.line}: {bad.mistake.message}"
       TooLarge(page) => too_large_message(page, options.max_bytes)
+      Refusal(refusal) => refusal.message
       io.Error(e) => "{e}"
       error.Error(e) => "{e}"
     }

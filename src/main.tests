@@ -1,5 +1,8 @@
 // These tests run the real main on a simulated machine.
-import server/scenarios { CommandResult, read_file, remove_file, run_command, write_file }
+import server/scenarios {
+  CommandResult, check_all_or_nothing, check_concurrent, read_file, remove_file, run_command,
+  write_file,
+}
 
 const books_csv = """
   file,title,author,subjects,grades,audience
@@ -77,5 +80,56 @@ test "a limit that's too small is reported, and nothing is built" with scenarios
 test "a wrong command line exits with 2" with scenarios {
   with_library(() => {
     expect run_command(each("in", "in out --max-bytes 0", "in out --max-bytes big")).exit_code == 2
+  })
+}
+
+test "a book that's marked for teachers later leaves no page behind" with scenarios {
+  with_library(() => {
+    expect run_command("in out").exit_code == 0
+    write_file("out/books/.DS_Store", "")
+    write_file("in/books.csv", books_csv.replace("students", "teachers"))
+    expect run_command("in out").stdout.starts_with("out: 0 books for students on 1 page ")
+    for section in ["books", "words", "find", "shelves"] {
+      expect read_file("out/{section}/0/0-1.html") is none
+    }
+  })
+}
+
+test "a folder with someone's own files is left alone" with scenarios {
+  with_library(() => {
+    expect run_command("in in") == refusal("building here would delete in/a.txt")
+
+    write_file("site/index.html", "mine")
+    expect run_command("in site") == refusal("site isn't empty, and wasn't built for students")
+    expect read_file("site/index.html") == "mine"
+
+    expect run_command("in out").exit_code == 0
+    write_file("out/books/0/notes.html", "mine")
+    expect run_command("in out") == refusal("building here would delete out/books/0/notes.html")
+    expect read_file("out/books/0/notes.html") == "mine"
+  })
+}
+
+test "a build that can't keep to the limit leaves the last pages" with scenarios {
+  with_library(() => {
+    expect run_command("in out").exit_code == 0
+    write_file("in/a.txt", "н".repeat(2000))
+    expect run_command("in out --max-bytes 2000").exit_code == 1
+    expect file_has("out/books/0/0-1.html", "Номын ном")
+  })
+}
+
+test "whatever fails, the pages are the old ones or the new ones" with scenarios {
+  with_library(() => {
+    expect run_command("in out").exit_code == 0
+    write_file("in/a.txt", "ус")
+    check_all_or_nothing("in out")
+  })
+}
+
+test "two builds at once act as if one ran after the other" with scenarios {
+  with_library(() => {
+    write_file("in/a.txt", "ном ".repeat(200))
+    check_concurrent("in out", "in out --max-bytes 2000", busy: ["busy"])
   })
 }
