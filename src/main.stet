@@ -17,14 +17,32 @@ data Options {
   library: cli.File,
   out: cli.File,
   max_bytes: ByteLimit = 16_000,  // the size that no page may exceed
+  teachers: cli.File?,  // also build the teachers' pages, which have everything, in this folder
 }
 
-Options is cli.Cli { library as "LIBRARY", out as "OUT" }
+Options is cli.Cli {
+  library as "LIBRARY", out as "OUT", teachers as "--teachers FOLDER"
+}
 
 fn run(options: Options) {
   output.check_replaceable(options.out.path(), :students)
+  if options.teachers is some(folder) {
+    check_apart(options.out.path(), folder.path())
+    output.check_replaceable(folder.path(), :teachers)
+  }
+
   source = library.read(options.library.path())
   publish(source, :students, options.out.path(), options.max_bytes)
+  if options.teachers is some(folder) {
+    publish(source, :teachers, folder.path(), options.max_bytes)
+  }
+}
+
+// Copying the students' folder to a card mustn't bring the teachers' pages along.
+fn check_apart(students: Path, teachers: Path) {
+  if io.is_within(teachers, students) or io.is_within(students, teachers) {
+    fail Refusal { message: "the students' and teachers' folders can't overlap" }
+  }
 }
 
 fn publish(source: Library, readers: Audience, folder: Path, max_bytes: Size) {

@@ -83,6 +83,32 @@ test "a wrong command line exits with 2" with scenarios {
   })
 }
 
+test "the teachers' pages have everything, and say who they're for" with scenarios {
+  with_library(() => {
+    expect run_command("in out --teachers staff").stdout
+      .contains("\nstaff: 2 books for teachers on ")
+    expect file_has("staff/index.html", "Зөвхөн багшид")
+    expect file_has("staff/books/0/0-1.html", "Түлхүүр")
+    expect file_has("staff/books/1/1-1.html", "нууц")
+    expect file_has("staff/find/0/0-1.html", "нууц")
+    expect not file_has("out/find/0/0-1.html", "нууц")
+  })
+}
+
+test "the teachers' pages can't be put in the students' folder" with scenarios {
+  with_library(() => {
+    for folders in ["out --teachers ./out", "out --teachers out/staff", "out/a --teachers out"] {
+      expect run_command("in {folders}")
+        == refusal("the students' and teachers' folders can't overlap")
+    }
+
+    expect run_command("in out").exit_code == 0
+    expect run_command("in staff --teachers out")
+      == refusal("out isn't empty, and wasn't built for teachers")
+    expect read_file("staff/index.html") is none
+  })
+}
+
 test "a book that's marked for teachers later leaves no page behind" with scenarios {
   with_library(() => {
     expect run_command("in out").exit_code == 0
