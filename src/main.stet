@@ -9,7 +9,7 @@ import ./output { Refusal }
 import ./pages { TooLarge }
 import ./site
 
-type ByteLimit = Size where it > 0
+type ByteLimit = Int where 1 <= it <= Size.largest()
 
 // Builds small linked pages for browsing a school's books and looking up words. LIBRARY is a folder
 // with books.csv, alphabet.txt, forms.csv and the texts. The students' pages go in the folder OUT.
@@ -51,7 +51,9 @@ fn publish(source: Library, readers: Audience, folder: Path, max_bytes: Size) {
     folder,
     readers,
     save => site.build(visible, source.alphabet, source.forms, max_bytes, save),
-  )
+  ) catch error.Error(e) {
+    fail Refusal { message: "can't save the pages in {folder}: {e}" }
+  }
 
   books = visible.books.size.with_noun("book", "books")
   page_count = totals.pages.with_noun("page", "pages")
@@ -67,7 +69,6 @@ fn main() -> u8 {
       TooLarge(page) => too_large_message(page, options.max_bytes)
       Refusal(refusal) => refusal.message
       io.Error(e) => "{e}"
-      error.Error(e) => "{e}"
     }
 
     return io.report(1, "finding-pages: {system.unquoted_line(message)}")

@@ -77,6 +77,13 @@ test "a limit that's too small is reported, and nothing is built" with scenarios
   })
 }
 
+test "a folder that can't be saved is named" with scenarios {
+  with_library(() => {
+    expect run_command("in card/out")
+      == refusal("can't save the pages in card/out: no such file or folder")
+  })
+}
+
 test "a wrong command line exits with 2" with scenarios {
   with_library(() => {
     expect run_command(each("in", "in out --max-bytes 0", "in out --max-bytes big")).exit_code == 2
