@@ -17,8 +17,11 @@ pub fn build(layout: Layout, entries: [Entry], links: [Text], letters: Alphabet)
   }
 
   in_order = word_rows.keys().sorted_by(form => letters.sort_key(form))
-  words =
-    in_order.map(form => Word { letters: form.char_list(), bytes: pages.size_of(word_rows[form]) })
+  words = in_order.map(form => Word {
+    letters: Frozen.of(form.char_list()),
+    bytes: pages.size_of(word_rows[form]),
+  })
+
   root = prefixes.divide(words, prefix => layout.room(series(Size.largest(), prefix)))
 
   var writer = Writer { layout, word_rows }
@@ -49,10 +52,11 @@ fn Writer.rows(edit self, node: Node, prefix: [Char], section: Section) -> List<
   rows
 }
 
-fn Writer.add_pages(edit self, node: Node, prefix: [Char]) -> Address {
+fn Writer.add_pages(edit self, node: Node, take prefix: List<Char>) -> Address {
   // A page with just one way on would waste a click.
   if node.words.is_empty() and node.branches.keys() is [letter] {
-    return @add_pages(node.branches[letter], prefix + [letter])
+    prefix.push(letter)
+    return @add_pages(node.branches[letter], prefix)
   }
 
   own = series(@next_number, prefix)

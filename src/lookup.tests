@@ -1,3 +1,5 @@
+import tasks
+
 fn built(entries: [Entry], max_bytes: Size) -> Lookup {
   links = List.filled_by(entries.size, at => "w{at}")
   build(Layout { readers: :students, max_bytes }, entries, links, Alphabet.parse("м н о ө у"))
@@ -24,4 +26,11 @@ test "a crowded letter leads straight to the prefix where its words differ" {
   expect found.front_rows == [pages.key(first.path, "Н")]
   expect first.html.text().contains("<h1>Ном</h1>\n<p><a href='w0'>ном</a></p>")
   expect first.html.text().contains("href='../../find/0/1-1.html'>Номм</a>")
+}
+
+test "words that share thousands of letters take little memory" {
+  forms = "мноөу".char_list().map(letter => "{"м".repeat(3000)}{letter}")
+  entries = [Entry { headword: "м", forms }]
+  limits = tasks.Limits { memory: 16 << 20 }
+  expect tasks.isolated(limits: limits, () => built(entries, 20_000).front_rows.size) == 1
 }

@@ -1,7 +1,8 @@
 // Divides words by their first letter, and crowded letters by longer and longer prefixes.
 
-// `bytes` is the space that the word takes on a page.
-pub data Word { letters: List<Char>, bytes: Size }
+// `bytes` is the space that the word takes on a page. The letters are shared, since a word is
+// copied once for each letter of its prefix.
+pub data Word { letters: Frozen<List<Char>>, bytes: Size }
 
 // One prefix. Each branch adds a letter to it. Words and branches keep the order they were given
 // in.

@@ -4,7 +4,7 @@ fn outline(node: Node) -> Text {
 }
 
 fn divided(text: Str, words_per_page: Int) -> Text {
-  words = text.words().map(word => Word { letters: word.char_list(), bytes: 10 })
+  words = text.words().map(word => Word { letters: Frozen.of(word.char_list()), bytes: 10 })
   outline(divide(words, _ => 10 * words_per_page))
 }
 
