@@ -4,6 +4,7 @@
 - The brief doesn't say how material is marked for teachers. Here a whole book is marked in the catalog, and a passage, such as an answer, by `[[` and `]]`.
 - It gives no byte limit. The default is 16,000 bytes, and hasn't been tried on the school's phones.
 - It doesn't say whether the pages should hold the books too. They do, because a link to the librarian's own file would show the teachers' passages, and could be too large for a phone.
+- The Mongolian labels and the sample's table of endings need a native speaker's review. The table is only a start.
 
 ## Rules that must always hold
 1. Students never see material that's marked for teachers: not a title, a word, an excerpt or a count.
@@ -12,3 +13,18 @@
 4. An excerpt is an exact passage of its book, and contains the word that I looked up.
 5. Nothing is dropped to make a page fit: a word lists every book that has it, and every book can be read to its end.
 6. A build never destroys my own files, and one that fails leaves the last pages as they were.
+
+## Other rules
+- A word is a run of letters in any script. Digits, hyphens and apostrophes separate words, and numbers aren't indexed.
+- Lookup ignores case, invisible characters such as soft hyphens, and whether й was typed as one character or two. Excerpts keep what was written.
+- Only the texts are indexed, and not the catalog's titles or authors. No word is too common to index.
+- Each letter of the alphabet is one character. Letters that it doesn't list come after it, in Unicode's order.
+- Every form is listed under its own prefix, and so are the table's other spellings of an indexed word.
+- As few endings come off as will leave a known word, longest first, and then the same is tried on that word.
+- Books with the word in their title rank first. Then they go by uses of the word, divided by the book's length plus the average length. Ties, and shelves, are in order of title.
+- The excerpt is from the first occurrence that has the most text around it, up to 80 bytes on each side. It never crosses a line break or a mark.
+- A mark for teachers ends the paragraph, in both editions.
+- Subjects that differ only in case share a shelf. A grade is any whole number from 0, and ranges such as 3-5 are refused.
+- A file can be listed only once. It has to be inside the library folder, and links there aren't followed.
+- `edition.txt` in a built folder says who it's for, and a build for the other audience is refused there. Empty folders, `.DS_Store`, `Thumbs.db` and `desktop.ini` go with the old pages, as do edits to the pages themselves.
+- The students' folder is saved before the teachers', and stays updated if the teachers' then fails.

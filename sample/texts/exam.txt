@@ -1,0 +1,1 @@
+Нэгдүгээр даалгаврын хариу: ус тэг хэмд хөлдөнө.
