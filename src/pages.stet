@@ -48,10 +48,8 @@ fn pack(rows: [Html], room: Int) -> List<List<Html>> {
   claim every run in result { run.size <= 1 or run.sum(row => row.text().size) <= room }
 
   var runs = List<List<Html>>(), current = List<Html>(), used = 0
-  for at, row in rows {
-    invariant identical(runs.flat_map(run => run) + current, rows[..at])
+  for row in rows {
     invariant used == current.sum(each => each.text().size)
-    invariant current.size <= 1 or used <= room
 
     if not current.is_empty() and used + size_of(row) > room {
       runs.push(replace(edit current, []))

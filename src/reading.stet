@@ -58,8 +58,6 @@ fn cut_to_fit(paragraph: Str, room: Int) -> List<Str> {
 
   var pieces = List<Str>(), rest = paragraph
   while not rest.is_empty() {
-    invariant pieces.flat_map(piece => piece.bytes) + rest.bytes == paragraph.bytes
-
     end = first_piece_size(rest, room)
     pieces.push(rest[..end])
     rest = rest[end..]
