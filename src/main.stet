@@ -34,6 +34,8 @@ fn run(options: Options) {
   source = library.read(options.library.path())
   publish(source, :students, options.out.path(), options.max_bytes)
   if options.teachers is some(folder) {
+    // Until the students' folder exists, a link to it or its name in another case looks separate.
+    check_apart(options.out.path(), folder.path())
     publish(source, :teachers, folder.path(), options.max_bytes)
   }
 }

@@ -1,7 +1,8 @@
 // These tests run the real main on a simulated machine.
+import file_details
 import server/scenarios {
-  CommandResult, check_all_or_nothing, check_concurrent, read_file, remove_file, run_command,
-  write_file,
+  CommandResult, check_all_or_nothing, check_concurrent, main_host, read_file, remove_file,
+  run_command, write_file,
 }
 
 const books_csv = """
@@ -113,6 +114,26 @@ test "the teachers' pages can't be put in the students' folder" with scenarios {
     expect run_command("in staff --teachers out")
       == refusal("out isn't empty, and wasn't built for teachers")
     expect read_file("staff/index.html") is none
+  })
+}
+
+test "nor through a link to a students' folder that isn't there yet" with scenarios {
+  with_library(() => {
+    main_host().run_function(() => file_details.make_symlink("out", "card"))
+    result = run_command("in out --teachers card/staff")
+    expect CommandResult { ..result, stdout: "" }
+      == refusal("the students' and teachers' folders can't overlap")
+    expect read_file("out/staff/index.html") is none
+  })
+}
+
+test "nor by another case, on a disk that ignores it" with scenarios {
+  with_library(() => {
+    main_host().edit_disk((edit disk) => disk.ignores_case = true)
+    result = run_command("in out --teachers OUT/staff")
+    expect CommandResult { ..result, stdout: "" }
+      == refusal("the students' and teachers' folders can't overlap")
+    expect read_file("out/staff/index.html") is none
   })
 }
 
