@@ -43,6 +43,9 @@ type Writer {
 
 // Returns the rows for this prefix, having made the pages of all the longer ones.
 fn Writer.rows(edit self, node: Node, prefix: [Char], section: Section) -> List<Html> {
+  claim before Layout.paginate(layout, _, _) { layout == old @layout }
+  claim @layout == old @layout
+
   var rows = node.words.map(word => @word_rows[spell(word.letters)])
   for letter, branch in node.branches {
     longer = prefix + [letter]
@@ -53,6 +56,9 @@ fn Writer.rows(edit self, node: Node, prefix: [Char], section: Section) -> List<
 }
 
 fn Writer.add_pages(edit self, node: Node, take prefix: List<Char>) -> Address {
+  claim before Layout.paginate(layout, _, _) { layout == old @layout }
+  claim @layout == old @layout
+
   // A page with just one way on would waste a click.
   if node.words.is_empty() and node.branches.keys() is [letter] {
     prefix.push(letter)

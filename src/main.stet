@@ -6,7 +6,7 @@ import ./audience { Audience }
 import ./edition { Edition }
 import ./library { BadFile, Library }
 import ./output { Refusal }
-import ./pages { TooLarge }
+import ./pages { Layout, TooLarge }
 import ./site
 
 type ByteLimit = Int where 1 <= it <= Size.largest()
@@ -25,6 +25,19 @@ Options is cli.Cli {
 }
 
 fn run(options: Options) {
+  // Every page, in either edition, is measured against the limit that was asked for.
+  claim before Layout.paginate(layout, _, _) { layout.max_bytes == options.max_bytes }
+
+  // The teachers' edition only goes to the folder that was named for it.
+  claim before publish(_, readers, folder, _) {
+    match readers {
+      :students => folder == options.out.path()
+      :teachers => options.teachers is some(named) and folder == named.path()
+    }
+  }
+
+  claim never uses files except [files.read, publish]
+
   output.check_replaceable(options.out.path(), :students)
   if options.teachers is some(folder) {
     check_apart(options.out.path(), folder.path())
@@ -48,6 +61,10 @@ fn check_apart(students: Path, teachers: Path) {
 }
 
 fn publish(source: Library, readers: Audience, folder: Path, max_bytes: Size) {
+  claim before output.save(target, stamped, _) { target == folder and stamped == readers }
+  claim before site.build(shown, _, _, _, _) { shown.readers == readers }
+  claim never uses files except [output.save]
+
   visible = Edition(source.books, readers)
   totals = output.save(
     folder,

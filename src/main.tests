@@ -32,6 +32,11 @@ fn refusal(message: Str) -> CommandResult {
 
 fn file_has(path: Str, part: Str) -> Bool { read_file(path) is some(text) and text.contains(part) }
 
+fn largest_file(folder: Str) -> Int {
+  files = main_host().edit_disk((edit disk) => disk.files.entry_list())
+  files.filter(file => file.key.starts_with("{folder}/")).map(file => file.value.size).max() else 0
+}
+
 test "the front page leads to a shelf, and the shelf to a book" with scenarios {
   with_library(() => {
     expect run_command("in out").stdout.starts_with("out: 1 book for students on ")
@@ -100,6 +105,15 @@ test "the teachers' pages have everything, and say who they're for" with scenari
     expect file_has("staff/books/1/1-1.html", "нууц")
     expect file_has("staff/find/0/0-1.html", "нууц")
     expect not file_has("out/find/0/0-1.html", "нууц")
+  })
+}
+
+test "both editions keep to the limit that's given, or else to 16,000 bytes" with scenarios {
+  with_library(() => {
+    (option, limit) = each(("", 16_000), (" --max-bytes 2000", 2000))
+    write_file("in/a.txt", "ном ".repeat(3000))
+    expect run_command("in out --teachers staff{option}").exit_code == 0
+    for folder in ["out", "staff"] { expect limit - 400 < largest_file(folder) <= limit }
   })
 }
 
