@@ -1,6 +1,7 @@
 # Notes
 
 ## Open questions
+- Rule 6 has a gap. The old folder is last checked when every page has been written. A file that's put there after that, while the new pages are flushed to the disk and swapped in, is deleted with the old pages. That can take seconds for a large library. Closing the gap means keeping the old folder beside the new one, and so letting the program write outside the folders that it's given. Is that wanted?
 - The brief doesn't say how material is marked for teachers. Here a whole book is marked in the catalog, and a passage, such as an answer, by `[[` and `]]`.
 - It gives no byte limit. The default is 16,000 bytes, and hasn't been tried on the school's phones.
 - It doesn't say whether the pages should hold the books too. They do, because a link to the librarian's own file would show the teachers' passages, and could be too large for a phone.
@@ -26,6 +27,6 @@
 - A mark for teachers ends the paragraph, in both editions.
 - Subjects that differ only in case share a shelf. A grade is any whole number from 0, and ranges such as 3-5 are refused.
 - A file can be listed only once. It has to be inside the library folder, and links there aren't followed.
-- `edition.txt` in a built folder says who it's for, and a build for the other audience is refused there. Empty folders, `.DS_Store`, `Thumbs.db` and `desktop.ini` go with the old pages, as do edits to the pages themselves.
+- `edition.txt` in a built folder says who it's for, and a build for the other audience is refused there. Empty folders, `.DS_Store`, `Thumbs.db` and `desktop.ini` go with the old pages, as do edits to the pages themselves, and any file with a name such as index-2.html that a page could have.
 - Neither audience's folder may be inside the other's, even by a link or a name in another case.
 - The students' folder is saved before the teachers', and stays updated if the teachers' then fails.

@@ -1,5 +1,6 @@
 import cli
 import error
+import file_trees
 import io
 import system
 import ./audience { Audience }
@@ -64,6 +65,9 @@ fn publish(source: Library, readers: Audience, folder: Path, max_bytes: Size) {
   claim before output.save(target, stamped, _) { target == folder and stamped == readers }
   claim before site.build(shown, _, _, _, _) { shown.readers == readers }
   claim never uses files except [output.save]
+
+  // The old folder is checked after the last page is written.
+  claim before file_trees.TreeWriter.add_file(_, _, _, _) { output.check_replaceable never called }
 
   visible = Edition(source.books, readers)
   totals = output.save(

@@ -1,5 +1,6 @@
 // These tests run the real main on a simulated machine.
 import file_details
+import sim
 import server/scenarios {
   CommandResult, check_all_or_nothing, check_concurrent, main_host, read_file, remove_file,
   run_command, write_file,
@@ -175,6 +176,62 @@ test "a folder with someone's own files is left alone" with scenarios {
     write_file("out/books/0/notes.html", "mine")
     expect run_command("in out") == refusal("building here would delete out/books/0/notes.html")
     expect read_file("out/books/0/notes.html") == "mine"
+  })
+}
+
+// Puts a file in the old pages' folder, unless the new front page, which is made last, is written.
+fn add_notes_while_building() -> Bool {
+  paths = main_host().edit_disk((edit disk) => disk.files.keys())
+  if paths.any(path => path.ends_with("/index.html") and file_has(path, ">У</a>")) { return false }
+  write_file("out/notes.txt", "mine")
+  true
+}
+
+test "a file that's put in the folder while the pages are made is left alone" with scenarios {
+  with_library(() => {
+    expect run_command("in out").exit_code == 0
+    write_file("in/a.txt", "ус")
+    var operation = 1
+    loop {
+      (result, was_added) = sim.pause_at_file_operation(
+        operation,
+        1m,
+        () => run_command("in out"),
+        _ => add_notes_while_building(),
+      )
+
+      if was_added == false { break }
+      expect result == refusal("building here would delete out/notes.txt")
+      expect read_file("out/notes.txt") == "mine"
+      expect file_has("out/books/0/0-1.html", "Номын ном")
+      remove_file("out/notes.txt")
+      operation += 1
+    }
+
+    expect file_has("out/books/0/0-1.html", "ус")
+  })
+}
+
+test "a file whose name is nearly a page's is left alone" with scenarios {
+  with_library(() => {
+    expect run_command("in out").exit_code == 0
+    name = each(
+      "index.htm",
+      "index-1.html",
+      "index-02.html",
+      "old/index.html",
+      "books/0/0-1.html.bak",
+      "books/0/0-1 2.html",
+      "books/1/0-1.html",
+      "notes/0/0-1.html",
+      "books/edition.txt",
+      "my Thumbs.db",
+      "Thumbs.db/notes.txt",
+    )
+
+    write_file("out/{name}", "mine")
+    expect run_command("in out") == refusal("building here would delete out/{name}")
+    expect read_file("out/{name}") == "mine"
   })
 }
 

@@ -48,6 +48,9 @@ pub fn save<E>(
   readers: Audience,
   build: fn(fn([Page]) fails error.Error) fails E | error.Error,
 ) -> Totals {
+  // A save only succeeds if the old folder passed the check.
+  claim if succeeds { check_replaceable(folder, readers) returned _ }
+
   options = system.TreeOptions {
     max_total_bytes: Size.largest(),
     max_entries: Size.largest(),
