@@ -18,6 +18,12 @@ data Row { kind: Text, form: Text, base: Text? }
 Row is csv.Csv
 
 pub fn Forms.parse(text: Str) -> Forms {
+  claim if succeeds {
+    every at in 1..result.endings.size {
+      result.endings[at - 1].letters.size >= result.endings[at].letters.size
+    }
+  }
+
   var forms = Forms {}
   for (line, row) in sheet.rows<Row>(text) {
     form = one_word(row.form, line)

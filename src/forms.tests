@@ -1,3 +1,6 @@
+import random
+import ./model
+
 const mongolian = """
   kind,form,base
   ending,ын,
@@ -23,6 +26,16 @@ test "endings come off, even several in a row" {
   expect headwords("номуудаас номууд ном") == "ном ном ном"
 }
 
+test "the longest ending comes off, wherever it is in the table" {
+  rows = each("ending,д,\nending,нд,", "ending,нд,\nending,д,")
+  expect headwords("хаанд хаа хаан", "kind,form,base\n{rows}") == "хаа хаа хаан"
+}
+
+test "one short ending comes off before two that begin with a longer one" {
+  rules = "kind,form,base\nending,нд,\nending,а,\nending,д,"
+  expect headwords("хаанд ха хаан", rules) == "хаан ха хаан"
+}
+
 test "an ending can have a replacement" {
   expect headwords("сургуулийн сургууль") == "сургууль сургууль"
 }
@@ -42,6 +55,34 @@ test "an alternate spelling joins the usual one, with or without an ending" {
 test "replacements that lead in a circle make one group" {
   rules = "Kind;Form;Base\r\nending;ж;х\r\n;;\r\nending;х;ж\r\n"
   expect headwords("унших уншиж", rules) == "уншиж уншиж"
+}
+
+// With two letters, endings overlap, pile up and lead in circles.
+fn random_word(edit rng: random.Rng, max_letters: Size) -> Text {
+  List.filled_by(1 + rng.below(max_letters), _ => ["а", "z"][rng.below(2)]).join("")
+}
+
+fn random_table(edit rng: random.Rng) -> model.Table {
+  endings = List.filled_by(rng.below(7), _ => {
+    replacement: Text = if rng.below(2) == 0 { "" } else { random_word(edit rng, 2) }
+    (random_word(edit rng, 3), replacement)
+  })
+
+  spelling = (random_word(edit rng, 4), random_word(edit rng, 4))
+  whole_words = List.filled_by(rng.below(3), _ => random_word(edit rng, 4))
+  model.Table { endings, spellings: [spelling].filter(row => row.0 != row.1), whole_words }
+}
+
+test "words are grouped as the plain model groups them" (seed: u32) {
+  var rng = random.new(seed)
+  for _ in 0..10 {
+    rules = random_table(edit rng)
+    forms = Forms.parse(rules.csv())
+    vocabulary = Set.of(List.filled_by(rng.below(25), _ => random_word(edit rng, 6)))
+    for form in vocabulary {
+      expect forms.headword(form, vocabulary) == rules.headword(form, vocabulary)
+    }
+  }
 }
 
 fn complaint(rows: Str) -> Text {

@@ -1,0 +1,60 @@
+// The rules in NOTES.md, written slowly and plainly, with none of the program's code.
+
+// The rows of forms.csv.
+pub data Table {
+  endings: List<(Text, Text)>,    // each with its replacement, or ""
+  spellings: List<(Text, Text)>,  // each with its base
+  whole_words: List<Text>,
+}
+
+pub fn Table.csv(self) -> Text {
+  var text = "kind,form,base\n"
+  for (letters, replacement) in @endings { text.add("ending,{letters},{replacement}\n") }
+  for (form, base) in @spellings { text.add("spelling,{form},{base}\n") }
+  for word in @whole_words { text.add("word,{word},\n") }
+  text
+}
+
+fn Table.usual(self, word: Str) -> Text {
+  if @spellings.first_where(row => row.0 == word) is some(row) { row.1 } else { word }
+}
+
+// What's left by each way to take off exactly `count` endings, longest first. Only the ending
+// that's next to the stem can have changed it.
+fn Table.stems(self, word: Str, count: Int) -> List<Text> {
+  var found = List<Text>()
+  for stem_size in 1..word.char_count() {
+    stem = word.first_chars(stem_size)
+    for (letters, replacement) in @endings {
+      if word[stem.size..] != letters { continue }
+      if count == 1 { found.push(@usual(stem + replacement)) }
+      if count > 1 and replacement == "" { found.append(@stems(stem, count - 1)) }
+    }
+  }
+
+  found
+}
+
+// Returns the word itself if no ending comes off.
+fn Table.shortened(self, word: Str, vocabulary: Set<Text>) -> Text {
+  if @whole_words.has(word) { return word }
+  for count in 1..word.char_count() {
+    for stem in @stems(word, count) {
+      is_known = (vocabulary.has(stem) and stem.char_count() >= 2)
+        or @whole_words.has(stem)
+        or @spellings.any(row => row.1 == stem)
+      if is_known and stem != word { return stem }
+    }
+  }
+
+  word
+}
+
+pub fn Table.headword(self, form: Str, vocabulary: Set<Text>) -> Text {
+  var path: List<Text> = [@usual(form)]
+  loop {
+    next = @shortened(path[path.size - 1], vocabulary)
+    if path.find(next) is some(first_visit) { return path[first_visit..].sorted()[0] }
+    path.push(next)
+  }
+}
