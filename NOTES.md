@@ -22,7 +22,7 @@
 - Each letter of the alphabet is one character. Letters that it doesn't list come after it, in Unicode's order.
 - Every form is listed under its own prefix, and so are the table's other spellings of an indexed word.
 - As few endings come off as will leave a known word, longest first, and then the same is tried on that word. Endings of one length are tried in the table's order. Words whose replacements lead in a circle are listed under the first of them in Unicode's order.
-- Books with the word in their title rank first. Then they go by uses of the word, divided by the book's length plus the average length. Ties, and shelves, are in order of title.
+- Books with the word in their title rank first. Then they go by uses of the word, divided by the book's length plus the average length, in whole words. Ties, and shelves, are in order of title, and equal titles keep the catalog's order.
 - The excerpt is from the first occurrence that has the most text around it, up to 80 bytes on each side. It never crosses a line break or a mark.
 - A mark for teachers ends the paragraph, in both editions.
 - Subjects that differ only in case share a shelf. A grade is any whole number from 0, and ranges such as 3-5 are refused.

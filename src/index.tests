@@ -1,4 +1,5 @@
 import ./fixtures { book }
+import ./model
 
 fn entries_of(books: [Book]) -> List<Entry> {
   word_forms = Forms.parse("kind,form,base\nending,ын,\nspelling,овол,өвөл\nspelling,зунн,зун")
@@ -29,6 +30,31 @@ test "a book about the word outranks a long one and a leaflet" {
   long = book("Урт", "ном ".repeat(6) + "ус ".repeat(1000))
   expect ranking([long, book("Хуудас", "ном"), book("Гол", "ном ус ус ".repeat(5))])
     == "Гол 5, Урт 6, Хуудас 1"
+}
+
+test "the average length decides between a short book and a long one" {
+  short = book("Богино", "ном ус")
+  long = book("Урт", "ном ном" + " ус".repeat(10))
+
+  // The third book makes the average 7, 8 or 9 words. At 8 they tie, as 1/10 and 2/20.
+  expect ranking([long, short, book("Өөр", "ус ".repeat(7))]) == "Богино 1, Урт 2"
+  expect ranking([long, short, book("Өөр", "ус ".repeat(10))]) == "Урт 2, Богино 1"
+  expect ranking([short, long, book("Өөр", "ус ".repeat(10))]) == "Богино 1, Урт 2"
+  expect ranking([short, long, book("Өөр", "ус ".repeat(13))]) == "Урт 2, Богино 1"
+}
+
+type WordCount = Int where 0 <= it <= 30
+data Sketch { is_in_title: Bool, times_used: WordCount, other_words: WordCount }
+
+test "books are ranked as the plain model ranks them" (sketches: List<Sketch>) {
+  plain = sketches.map(sketch => model.Book {
+    title: [if sketch.is_in_title { "ном" } else { "ус" }],
+    text: List.filled(sketch.times_used, "ном") + List.filled(sketch.other_words, "ус"),
+  })
+
+  for entry in entries_of(plain.map(each => book(each.title[0], each.text.join(" ")))) {
+    expect entry.matches.map(found => found.book) == model.ranking(plain, entry.headword)
+  }
 }
 
 expect ranking([book("А", "ном"), book("Б", "ном")]) == "А 1, Б 1"

@@ -13,6 +13,13 @@ pub data Library { alphabet: Alphabet, forms: Forms, books: List<Book> }
 pub data BadFile { path: Text, mistake: Mistake }
 
 pub fn read(path: Path) -> Library {
+  claim if succeeds {
+    every at in 1..result.books.size {
+      result.alphabet.sort_key(result.books[at - 1].card.title)
+        <= result.alphabet.sort_key(result.books[at].card.title)
+    }
+  }
+
   folder = io.Folder.open_to_read(path)
   letters = parse_file(folder, "alphabet.txt", Alphabet.parse)
   word_forms = parse_file(folder, "forms.csv", Forms.parse)

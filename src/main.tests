@@ -33,6 +33,12 @@ fn refusal(message: Str) -> CommandResult {
 
 fn file_has(path: Str, part: Str) -> Bool { read_file(path) is some(text) and text.contains(part) }
 
+fn linked_titles(path: Str) -> Text {
+  page = read_file(path) else panic("the page was built")
+  links = page.split_text("href='../../books/")[1..]
+  links.filter_map(link => link.cut('<').0.cut('>').1).join(", ")
+}
+
 fn largest_file(folder: Str) -> Int {
   files = main_host().edit_disk((edit disk) => disk.files.entry_list())
   files.filter(file => file.key.starts_with("{folder}/")).map(file => file.value.size).max() else 0
@@ -56,6 +62,24 @@ test "the front page leads to a letter, the letter to a word, and the word to it
     expect file_has("out/find/0/0-1.html", "href='../../words/0/0-1.html#w0'>номын</a> (ном)")
     expect file_has("out/words/0/0-1.html", "href='../../books/0/0-1.html#p0'>Үлгэр</a>")
     expect file_has("out/words/0/0-1.html", "<q>Номын <b>ном</b></q>")
+  })
+}
+
+test "shelves, and books that tie, are in the alphabet's order of their whole titles"
+    with scenarios {
+  with_library(() => {
+    write_file("in/alphabet.txt", "м н о ө с у")
+    var rows = "file,title,author,subjects,grades,audience\n"
+    for number, title in ["Нум", "Ус", "Нөм", "ном", "Номон", "Өс", "Ном ус", "НОМ", "Ном 2"] {
+      rows.add("{number}.txt,{title},,Түүх,5,students\n")
+      write_file("in/{number}.txt", "сум")
+    }
+
+    write_file("in/books.csv", rows)
+    expect run_command("in out").exit_code == 0
+    for path in ["shelves/0/0-1.html", "shelves/0/1-1.html", "words/0/0-1.html"] {
+      expect linked_titles("out/{path}") == "ном, НОМ, Ном 2, Ном ус, Номон, Нөм, Нум, Өс, Ус"
+    }
   })
 }
 

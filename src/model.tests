@@ -58,3 +58,25 @@ pub fn Table.headword(self, form: Str, vocabulary: Set<Text>) -> Text {
     path.push(next)
   }
 }
+
+// A book, with each word of its title and its text replaced by that word's headword.
+pub data Book { title: List<Text>, text: List<Text> }
+
+// The positions of the books that have the word, best first.
+pub fn ranking(books: [Book], headword: Str) -> List<Size> {
+  var ranked = List<Size>()
+  for number, book in books {
+    if not book.text.has(headword) { continue }
+    average = books.sum(each => each.text.size) / books.size
+    place = ranked.find_where(other => outranks(book, books[other], headword, average))
+    ranked.insert(place else ranked.size, number)
+  }
+
+  ranked
+}
+
+fn outranks(one: Book, other: Book, headword: Str, average: Int) -> Bool {
+  if one.title.has(headword) != other.title.has(headword) { return one.title.has(headword) }
+  one.text.count(word => word == headword) * (other.text.size + average)
+    > other.text.count(word => word == headword) * (one.text.size + average)
+}
