@@ -19,17 +19,69 @@ fn continues_word(char: Char) -> Bool {
 
 fn begins_word(char: Char) -> Bool { unicode.is_letter(char) and not is_invisible(char) }
 
+spec fn has_letter_at(text: Str, at: Size) -> Bool {
+  text.bytes.decode_char(at) is some((char, _)) and begins_word(char)
+}
+
+spec fn has_gap_at(text: Str, at: Size) -> Bool {
+  at == text.size or (text.bytes.decode_char(at) is some((char, _)) and not continues_word(char))
+}
+
+// Whether a letter comes before this offset, with no gap since.
+spec fn is_within_word(text: Str, at: Size) -> Bool {
+  at > 0
+    and (has_letter_at(text, at - 1)
+      or (not has_gap_at(text, at - 1) and is_within_word(text, at - 1)))
+}
+
+// A whole word runs from the first letter after a gap to the next gap.
+pub spec fn is_whole_word(text: Str, span: Span) -> Bool {
+  span.start < span.end <= text.size
+    and has_letter_at(text, span.start)
+    and not is_within_word(text, span.start)
+    and (every at in span.start..span.end { not has_gap_at(text, at) })
+    and has_gap_at(text, span.end)
+}
+
 // Finds the runs of letters. Digits, hyphens and all other punctuation separate them.
 pub fn spans(text: Str) -> List<Span> {
-  var found = List<Span>(), word_start: Size? = none
-  for (at, char) in unicode.char_indices(text) {
+  claim every span in result { is_whole_word(text, span) }
+  claim every at in 1..result.size { result[at - 1].end <= result[at].start }
+  claim every span: Span {
+    if is_whole_word(text, span) { result.has(span) }
+  }
+
+  var found = List<Span>(), word_start: Size? = none, at: Size = 0
+  while text.bytes.decode_char(at) is some((char, size)) {
+    invariant at <= text.size and is_utf8(text.bytes[at..])
+    invariant (word_start is not none) == is_within_word(text, at)
+    invariant if word_start is some(start) {
+      start < at
+        and has_letter_at(text, start)
+        and not is_within_word(text, start)
+        and every inside in start..at { not has_gap_at(text, inside) }
+    }
+
+    invariant every span in found {
+      is_whole_word(text, span) and span.end <= (word_start else at)
+    }
+
+    invariant every span: Span {
+      if is_whole_word(text, span) and span.start < (word_start else at) { found.has(span) }
+    }
+
+    prove every inside in at + 1..at + size { text.bytes.decode_char(inside) is none }
+    prove is_within_word(text, at + size) == is_within_word(text, at + 1)
     if word_start is some(start) {
-      if continues_word(char) { continue }
-      found.push(Span { start, end: at })
-      word_start = none
+      if not continues_word(char) {
+        found.push(Span { start, end: at })
+        word_start = none
+      }
     } else if begins_word(char) {
       word_start = at
     }
+
+    at += size
   }
 
   if word_start is some(start) { found.push(Span { start, end: text.size }) }
