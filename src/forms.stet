@@ -13,6 +13,9 @@ pub type Forms {
   usual_spellings: Set<Text> = Set(),
   whole_words: Set<Text> = Set(),  // words that only look as if they had an ending
 }
+  claim every alternate, usual in @spellings {
+    @usual_spellings.has(usual) and not @usual_spellings.has(alternate)
+  }
 
 data Row { kind: Text, form: Text, base: Text? }
 Row is csv.Csv
@@ -64,13 +67,37 @@ fn Forms.respell(self, word: Str) -> Text { @spellings.get(word) else word }
 
 // Returns the word that `form` is listed under. `vocabulary` has every word in the texts.
 pub fn Forms.headword(self, form: Str, vocabulary: Set<Text>) -> Text {
+  // A headword is never listed under some other word.
+  claim @is_headword(result, vocabulary)
+  claim if @is_headword(form, vocabulary) { result == form }
+
   var word = @respell(form), visited = List<Text>()
   while @base(word, vocabulary) is some(base) {
+    invariant (visited.first() else word) == @respell(form)
+    invariant not @spellings.has(word) and every each in visited { not @spellings.has(each) }
+    invariant not visited.has(word) and visited.all_distinct(each => each)
+    invariant every at, each in visited {
+      @base(each, vocabulary) == (visited.get(at + 1) else word)
+    }
+
+    invariant every circle: [Text] {
+      if not @spellings.has(form) and @is_least_of(circle, form, vocabulary) {
+        circle.has(word) and every each in visited { circle.has(each) }
+      }
+    }
+
     visited.push(word)
 
     // Replacements can lead in a circle, all of whose words have to agree on one headword.
     if visited.find(base) is some(start) {
-      return visited[start..].min() else panic("the circle includes `base`")
+      least = visited[start..].min() else panic("the circle includes `base`")
+      prove if start > 0 {
+        @base(visited[start - 1], vocabulary) == base
+          and visited[start - 1] != visited[visited.size - 1]
+      }
+
+      prove @is_least_of(visited[start..], least, vocabulary)
+      return least
     }
 
     word = base
@@ -79,9 +106,28 @@ pub fn Forms.headword(self, form: Str, vocabulary: Set<Text>) -> Text {
   word
 }
 
+pub spec fn Forms.is_headword(self, word: Str, vocabulary: Set<Text>) -> Bool {
+  if @spellings.has(word) { return false }
+  @base(word, vocabulary) is none or any circle: [Text] { @is_least_of(circle, word, vocabulary) }
+}
+
+// Whether each word of the circle leads to a different one of them, and `word` is the least.
+spec fn Forms.is_least_of(self, circle: [Text], word: Str, vocabulary: Set<Text>) -> Bool {
+  circle.has(word)
+    and (every each in circle { word <= each })
+    and (every each in circle { @base(each, vocabulary) is some(next) and circle.has(next) })
+    and (every one in circle {
+      every other in circle {
+        if @base(one, vocabulary) == @base(other, vocabulary) { one == other }
+      }
+    })
+}
+
 // Takes off as few endings as will leave a known word. Without that test, хот would be listed under
 // хо, along with every other word that happens to look like хо and an ending.
 fn Forms.base(self, word: Str, vocabulary: Set<Text>) -> Text? {
+  claim if result is some(base) { not @spellings.has(base) }
+
   if @whole_words.has(word) { return none }
 
   var stems: List<Str> = [word], tried = 0

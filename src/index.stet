@@ -16,6 +16,16 @@ pub data Occurrence { paragraph: Size, span: Span, quality: Int }
 // What ranking needs to know about a book.
 data Profile { word_count: Int, title_headwords: List<Text> }
 
+pub spec fn share_no_form(entries: [Entry]) -> Bool {
+  every at, one in entries {
+    every other_at, other in entries {
+      every form in one.forms {
+        if other.forms.has(form) { at == other_at }
+      }
+    }
+  }
+}
+
 // Returns the entries in the alphabet's order.
 pub fn build(books: [Book], word_forms: Forms, letters: Alphabet) -> List<Entry> {
   written_words = distinct_words(books)
@@ -37,6 +47,14 @@ pub fn build(books: [Book], word_forms: Forms, letters: Alphabet) -> List<Entry>
 }
 
 pub fn positions_by_form(entries: [Entry]) -> Map<Text, Size> {
+  claim every entry in entries {
+    every form in entry.forms { result.has(form) }
+  }
+
+  claim every form, position in result {
+    position < entries.size and entries[position].forms.has(form)
+  }
+
   var positions = Map<Text, Size>()
   for position, entry in entries {
     for form in entry.forms { positions[form] = position }
@@ -58,8 +76,23 @@ fn distinct_words(books: [Book]) -> List<Text> {
 }
 
 fn group(vocabulary: Set<Text>, word_forms: Forms) -> List<Entry> {
+  claim every form in vocabulary {
+    any entry in result { entry.forms.has(form) }
+  }
+
+  claim share_no_form(result)
+  claim every entry in result { entry.matches.is_empty() }
+
   var entries = Map<Text, Entry>()
   for form in vocabulary {
+    invariant every headword, entry in entries {
+      is_group_for(entry, headword, word_forms, vocabulary)
+    }
+
+    invariant every done in vocabulary {
+      _rest.has(done) or any _, entry in entries { entry.forms.has(done) }
+    }
+
     headword = word_forms.headword(form, vocabulary)
     edit entry = entries.get_or_insert(headword, Entry { headword, forms: [headword] })
     _ = entry.forms.push_unique(form)
@@ -67,11 +100,32 @@ fn group(vocabulary: Set<Text>, word_forms: Forms) -> List<Entry> {
 
   // A student may look a word up by a spelling that no book uses.
   for spelling in word_forms.listed_spellings() {
+    invariant every headword, entry in entries {
+      is_group_for(entry, headword, word_forms, vocabulary)
+    }
+
+    invariant every form in vocabulary {
+      any _, entry in entries { entry.forms.has(form) }
+    }
+
     edit entry = entries.get(word_forms.headword(spelling, vocabulary)) else continue
     _ = entry.forms.push_unique(spelling)
   }
 
   entries.values()
+}
+
+spec fn is_group_for(
+  entry: Entry,
+  headword: Text,
+  word_forms: Forms,
+  vocabulary: Set<Text>,
+) -> Bool {
+  word_forms.is_headword(headword, vocabulary) and entry.matches.is_empty() and every form in entry.forms {
+    form == headword
+      or (word_forms.headword(form, vocabulary) returns _
+        and word_forms.headword(form, vocabulary) == headword)
+  }
 }
 
 // Returns the number of words in the book.
