@@ -1,4 +1,6 @@
 // Finds the books that have each word, ranks them, and chooses the occurrence to quote from each.
+part proofs/index
+
 import ./alphabet { Alphabet }
 import ./edition { Book }
 import ./excerpt
@@ -26,23 +28,72 @@ pub spec fn share_no_form(entries: [Entry]) -> Bool {
   }
 }
 
+spec fn Entry.lists(self, book: Int) -> Bool {
+  any found in @matches { found.book == book }
+}
+
+// Whether each word of the text has an entry, which lists the book with this number.
+spec fn cover_text(entries: [Entry], number: Int, text: Str) -> Bool {
+  every span: Span {
+    if words.is_whole_word(text, span) {
+      any entry in entries {
+        words.has_form_at(text, span, entry.forms) and entry.lists(number)
+      }
+    }
+  }
+}
+
+spec fn cover_book(entries: [Entry], number: Int, book: Book) -> Bool {
+  book.paragraphs() returns _
+    and every text in book.paragraphs() { cover_text(entries, number, text) }
+}
+
+// Whether what's quoted is a whole word of the book, and one of these forms.
+spec fn Match.quotes(self, forms: [Text], books: [Book]) -> Bool {
+  books.get(@book) is some(book)
+    and book.paragraphs() returns _
+    and book.paragraphs().get(@quoted.paragraph) is some(text)
+    and words.has_form_at(text, @quoted.span, forms)
+}
+
+spec fn quote_own_forms(entries: [Entry], books: [Book]) -> Bool {
+  every entry in entries {
+    every found in entry.matches { found.quotes(entry.forms, books) }
+  }
+}
+
 // Returns the entries in the alphabet's order.
 pub fn build(books: [Book], word_forms: Forms, letters: Alphabet) -> List<Entry> {
+  claim share_no_form(result)
+  claim every number, book in books { cover_book(result, number, book) }
+  claim quote_own_forms(result, books)
+
   written_words = distinct_words(books)
   vocabulary = Set.of(written_words.map(words.normalize))
   var entries = group(vocabulary, word_forms)
   entries.sort_by(entry => letters.sort_key(entry.headword))
 
   entry_of_form = positions_by_form(entries)
+
+  // No word is missing, so the claims above don't rest on a lookup that would panic.
+  prove every word in written_words { entry_of_form.has(words.normalize(word)) }
   entry_of_word = Map.of(written_words, word => (word, entry_of_form[words.normalize(word)]))
   var profiles = List<Profile>()
   for number, book in books {
-    word_count = add_matches(edit entries, entry_of_word, number, book)
+    invariant share_no_form(entries) and leads_to_entries(entry_of_word, entries)
+    invariant every done in 0..number { cover_book(entries, done, books[done]) }
+    invariant quote_own_forms(entries, books)
+
+    spec earlier = entries
+    word_count = add_matches(edit entries, entry_of_word, books, number)
+    proof growing_loses_nothing(earlier, entries)
     title_headwords = words.list(book.card.title).map(word => word_forms.headword(word, vocabulary))
     profiles.push(Profile { word_count, title_headwords })
   }
 
+  spec unranked = entries
   rank(edit entries, profiles)
+  proof growing_loses_nothing(unranked, entries)
   entries
 }
 
@@ -65,14 +116,35 @@ pub fn positions_by_form(entries: [Entry]) -> Map<Text, Size> {
 
 // The words exactly as they're written, so that each is normalized once, however often it occurs.
 fn distinct_words(books: [Book]) -> List<Text> {
-  var found = Set<Text>()
-  for book in books {
-    for text in book.paragraphs() {
-      for span in words.spans(text) { _ = found.add(text[span.start..span.end]) }
+  claim every book in books {
+    every word: Str {
+      if has_word(book, word) { result.has(word) }
     }
   }
 
+  var found = Set<Text>()
+  for number, book in books {
+    invariant every done in books[..number] {
+      every word: Str {
+        if has_word(done, word) { found.has(word) }
+      }
+    }
+
+    for text in book.paragraphs() { add_words(edit found, text) }
+  }
+
   found.keys()
+}
+
+fn add_words(edit found: Set<Text>, text: Str) {
+  claim every word in old found { found.has(word) }
+  claim every span: Span {
+    if words.is_whole_word(text, span) {
+      text.slice(span.start, span.end) is some(word) and found.has(word)
+    }
+  }
+
+  for span in words.spans(text) { _ = found.add(text[span.start..span.end]) }
 }
 
 fn group(vocabulary: Set<Text>, word_forms: Forms) -> List<Entry> {
@@ -115,33 +187,48 @@ fn group(vocabulary: Set<Text>, word_forms: Forms) -> List<Entry> {
   entries.values()
 }
 
-spec fn is_group_for(
-  entry: Entry,
-  headword: Text,
-  word_forms: Forms,
-  vocabulary: Set<Text>,
-) -> Bool {
-  word_forms.is_headword(headword, vocabulary) and entry.matches.is_empty() and every form in entry.forms {
-    form == headword
-      or (word_forms.headword(form, vocabulary) returns _
-        and word_forms.headword(form, vocabulary) == headword)
-  }
-}
-
 // Returns the number of words in the book.
 fn add_matches(
   edit entries: [Entry],
   entry_of_word: Map<Text, Size>,
+  books: [Book],
   number: Size,
-  book: Book,
 ) -> Int {
+  proved require leads_to_entries(entry_of_word, entries) and quote_own_forms(entries, books)
+  proved require number < books.size and every word: Str {
+    if has_word(books[number], word) { entry_of_word.has(word) }
+  }
+
+  claim grew_into(old entries, entries) and quote_own_forms(entries, books)
+  claim cover_book(entries, number, books[number])
+
+  paragraphs = books[number].paragraphs()
   var word_count = 0
-  for paragraph, text in book.paragraphs() {
-    for span in words.spans(text) {
+  for paragraph, text in paragraphs {
+    invariant grew_into(old entries, entries) and quote_own_forms(entries, books)
+    invariant every done in paragraphs[..paragraph] { cover_text(entries, number, done) }
+
+    spec earlier = entries
+    spans = words.spans(text)
+    for at, span in spans {
+      invariant grew_into(earlier, entries) and quote_own_forms(entries, books)
+      invariant every done in spans[..at] {
+        any entry in entries {
+          words.has_form_at(text, done, entry.forms) and entry.lists(number)
+        }
+      }
+
       occurrence = Occurrence { paragraph, span, quality: excerpt.quality(text, span) }
-      entries[entry_of_word[text[span.start..span.end]]].add(number, occurrence)
+      position = entry_of_word[text[span.start..span.end]]
+      prove words.has_form_at(text, span, entries[position].forms)
+      spec before = entries
+      entries[position].add(number, occurrence)
+      prove grew_into(before, entries)
       word_count += 1
     }
+
+    proof growing_loses_nothing(earlier, entries)
+    prove cover_text(entries, number, text)
   }
 
   word_count
@@ -149,6 +236,12 @@ fn add_matches(
 
 // Books are read one after another, so only the last match can be this book's.
 fn Entry.add(edit self, book: Size, occurrence: Occurrence) {
+  claim @lists(book) and every found in old @matches { @lists(found.book) }
+  claim every found in @matches {
+    (found.book == book and found.quoted == occurrence)
+      or any kept in old @matches { found.book == kept.book and found.quoted == kept.quoted }
+  }
+
   if @matches.last()?.book != book { @matches.push(Match { book, count: 0, quoted: occurrence }) }
 
   edit current = @matches[@matches.size - 1]
@@ -158,6 +251,10 @@ fn Entry.add(edit self, book: Size, occurrence: Occurrence) {
 
 // Books with the word in their title come first. The sort is stable, so ties keep the books' order.
 fn rank(edit entries: [Entry], profiles: [Profile]) {
+  claim every at, entry in old entries {
+    entries[at].forms == entry.forms and is_permutation(entries[at].matches, entry.matches)
+  }
+
   total_words = profiles.sum(profile => profile.word_count)
   for edit entry in entries {
     entry.matches.sort_by(found => {

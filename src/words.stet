@@ -36,6 +36,7 @@ spec fn is_within_word(text: Str, at: Size) -> Bool {
 
 // A whole word runs from the first letter after a gap to the next gap.
 pub spec fn is_whole_word(text: Str, span: Span) -> Bool {
+  opaque
   span.start < span.end <= text.size
     and has_letter_at(text, span.start)
     and not is_within_word(text, span.start)
@@ -96,6 +97,17 @@ pub fn normalize(word: Str) -> Text {
   }
 
   unicode.nfc(visible)
+}
+
+pub spec fn is_one_of(word: Str, forms: [Text]) -> Bool {
+  normalize(word) returns _ and forms.has(normalize(word))
+}
+
+// Whether the span is a whole word of the text, and that word is one of these forms.
+pub spec fn has_form_at(text: Str, span: Span, forms: [Text]) -> Bool {
+  is_whole_word(text, span)
+    and text.slice(span.start, span.end) is some(word)
+    and is_one_of(word, forms)
 }
 
 pub fn list(text: Str) -> List<Text> {

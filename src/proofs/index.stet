@@ -1,0 +1,50 @@
+// The terms and the lemma that index.stet's own proofs use.
+part of index
+
+spec fn has_word(book: Book, word: Str) -> Bool {
+  book.paragraphs() returns _ and any text in book.paragraphs() {
+    any span: Span {
+      words.is_whole_word(text, span) and text.slice(span.start, span.end) == word
+    }
+  }
+}
+
+spec fn is_group_for(
+  entry: Entry,
+  headword: Text,
+  word_forms: Forms,
+  vocabulary: Set<Text>,
+) -> Bool {
+  word_forms.is_headword(headword, vocabulary)
+    and entry.matches.is_empty()
+    and every form in entry.forms {
+      form == headword
+        or (word_forms.headword(form, vocabulary) returns _
+          and word_forms.headword(form, vocabulary) == headword)
+    }
+}
+
+spec fn leads_to_entries(entry_of_word: Map<Text, Size>, entries: [Entry]) -> Bool {
+  every word, position in entry_of_word {
+    position < entries.size and words.is_one_of(word, entries[position].forms)
+  }
+}
+
+// Whether each entry has the forms that it had, and still lists the books that it did.
+spec fn grew_into(earlier: [Entry], later: [Entry]) -> Bool {
+  later.size == earlier.size and every at, entry in earlier {
+    later[at].forms == entry.forms and every found in entry.matches { later[at].lists(found.book) }
+  }
+}
+
+proof fn growing_loses_nothing(earlier: [Entry], later: [Entry]) {
+  require grew_into(earlier, later)
+  claim if share_no_form(earlier) { share_no_form(later) }
+  claim every number: Int, text: Str {
+    if cover_text(earlier, number, text) { cover_text(later, number, text) }
+  }
+
+  claim every number: Int, book: Book {
+    if cover_book(earlier, number, book) { cover_book(later, number, book) }
+  }
+}
