@@ -56,7 +56,7 @@ spec fn Match.quotes(self, forms: [Text], books: [Book]) -> Bool {
     and words.has_form_at(text, @quoted.span, forms)
 }
 
-spec fn quote_own_forms(entries: [Entry], books: [Book]) -> Bool {
+pub spec fn quote_own_forms(entries: [Entry], books: [Book]) -> Bool {
   every entry in entries {
     every found in entry.matches { found.quotes(entry.forms, books) }
   }

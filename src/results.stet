@@ -12,6 +12,15 @@ import ./words { Span }
 // What's needed to quote a book and link to it.
 pub data Source { card: Card, paragraphs: List<Str>, contents: Contents }
 
+// Whether each match points at a whole word of its own book, which is one of the entry's forms.
+spec fn can_quote(entry: Entry, sources: [Source]) -> Bool {
+  every found in entry.matches {
+    sources.get(found.book) is some(source)
+      and source.paragraphs.get(found.quoted.paragraph) is some(text)
+      and words.has_form_at(text, found.quoted.span, entry.forms)
+  }
+}
+
 // Returns the link from a prefix page to each entry.
 //
 // Short entries share a page, since even a tiny file takes up to 32 KB of a memory card. An entry
@@ -22,12 +31,16 @@ pub fn build<E>(
   sources: [Source],
   save: fn([Page]) fails E,
 ) -> List<Text> {
+  proved require every entry in entries { can_quote(entry, sources) }
+  claim if succeeds { result.size == entries.size }
+  claim never uses excerpt.around except [match_rows]
+
   var links = List<Text>(), last_number = 0
   var shared = series(0, labels.found), shared_rows = List<Html>(), used = 0
   room = layout.room(series(Size.largest(), labels.found))
 
   for position, entry in entries {
-    rows = List.filled_by(entry.matches.size, at => match_row(at + 1, entry.matches[at], sources))
+    rows = match_rows(entry, sources)
     whole: Html = "<h2 id='w{position}'>{entry.headword}</h2>\n{rows}"
     if pages.size_of(whole) > room {
       last_number += 1
@@ -55,6 +68,16 @@ pub fn build<E>(
 
 fn series(number: Size, title: Str) -> Series {
   Series { address: Address { section: :words, series: number }, title }
+}
+
+fn match_rows(entry: Entry, sources: [Source]) -> List<Html> {
+  proved require can_quote(entry, sources)
+  claim result.size == entry.matches.size
+
+  // Each excerpt is cut around a whole word, and that's a form of the word that was looked up.
+  claim before excerpt.around(paragraph, span) { words.has_form_at(paragraph, span, entry.forms) }
+
+  List.filled_by(entry.matches.size, at => match_row(at + 1, entry.matches[at], sources))
 }
 
 fn match_row(rank: Int, found: Match, sources: [Source]) -> Html {

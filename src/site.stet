@@ -34,6 +34,12 @@ pub fn build<E>(
 }
 
 fn build_books<E>(layout: Layout, books: [Book], save: fn([Page]) fails E) -> List<Source> {
+  claim if succeeds {
+    result.size == books.size and every number, book in books {
+      result[number].card == book.card and result[number].paragraphs == book.paragraphs()
+    }
+  }
+
   var sources = List<Source>()
   for number, book in books {
     (book_pages, contents) = reading.lay_out(layout, number, book)
