@@ -11,6 +11,27 @@ pub data Lookup { front_rows: List<Html>, pages: List<Page> }
 
 // `links` has the link to each entry's results.
 pub fn build(layout: Layout, entries: [Entry], links: [Text], letters: Alphabet) -> Lookup {
+  proved require index.share_no_form(entries) and links.size == entries.size
+
+  // The tree of prefixes is given every form of every entry, and none of them twice.
+  claim if succeeds { prefixes.divide called }
+  claim before prefixes.divide(listed, _) {
+    every entry in entries {
+      every form in entry.forms {
+        any word in listed { word.letters[..] == form.char_list() }
+      }
+    }
+  }
+
+  claim before prefixes.divide(listed, _) { listed.all_distinct(word => word.letters[..]) }
+
+  // A form's row has the link to its own entry.
+  claim before word_row(form, headword, link) {
+    every position, entry in entries {
+      if entry.forms.has(form) { headword == entry.headword and link == links[position] }
+    }
+  }
+
   var word_rows = Map<Text, Html>()
   for form, position in index.positions_by_form(entries) {
     word_rows[form] = word_row(form, entries[position].headword, links[position])
@@ -22,11 +43,29 @@ pub fn build(layout: Layout, entries: [Entry], links: [Text], letters: Alphabet)
     bytes: pages.size_of(word_rows[form]),
   })
 
+  prove in_order.all_distinct(form => form)
+  prove every one in in_order {
+    every other in in_order {
+      if one.chars.remaining() == other.chars.remaining() { one == other }
+    }
+  } by {
+    same_letters_same_text(one)
+  }
+
   root = prefixes.divide(words, prefix => layout.room(series(Size.largest(), prefix)))
 
   var writer = Writer { layout, word_rows }
   front_rows = writer.rows(root, [], :front)
   Lookup { front_rows, pages: take writer.pages }
+}
+
+proof fn same_letters_same_text(one: Str) {
+  claim every other: Str {
+    if one.chars.remaining() == other.chars.remaining() { one == other }
+  } by {
+    unicode.utf8_round_trips_text(one)
+    unicode.utf8_round_trips_text(other)
+  }
 }
 
 fn word_row(form: Str, headword: Str, link: Str) -> Html {
