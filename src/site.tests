@@ -3,7 +3,11 @@
 import html
 import random
 import unicode
+import ./audience { Audience }
 import ./fixtures
+import ./model
+
+const rules = model.Table { endings: [("ын", "")], spellings: [], whole_words: [] }
 
 // There are few letters, so that words repeat and share prefixes.
 table Letter | text: Str {
@@ -33,20 +37,59 @@ fn Token.form(self) -> Text {
   "{@stem.0.text}{@stem.1.text}{@stem.2?.text else ""}{if @has_ending { "ын" } else { "" }}"
 }
 
+fn Token.written(self) -> Text {
+  if @is_capital { unicode.upper(@form()) } else { @form() }
+}
+
 // `secret` is added to each marked passage.
-fn Draft.text(self, secret: Str = "") -> Text {
+fn Draft.text(self, secret: Str) -> Text {
   var text = ""
   for token in @tokens {
-    word = if token.is_capital { unicode.upper(token.form()) } else { token.form() }
-    text.add(if token.is_marked { "[[{word}{secret}]]" } else { word })
+    text.add(if token.is_marked { "[[{token.written()}{secret}]]" } else { token.written() })
     text.add(token.gap.text)
   }
 
   text
 }
 
-fn Draft.student_forms(self) -> List<Text> {
-  @tokens.filter(token => not token.is_marked and not @is_for_teachers).map(token => token.form())
+// What one audience should see of a draft.
+data Seen { title: Text, paragraphs: List<Text>, forms: List<Text> }
+
+fn seen_by(readers: Audience, drafts: [Draft]) -> List<Seen> {
+  var books = List<Seen>()
+  for at, draft in drafts {
+    if draft.is_for_teachers and readers is :students { continue }
+
+    var text = "", forms = List<Text>()
+    for token in draft.tokens {
+      if token.is_marked { text.add("\n") }
+      if not token.is_marked or readers is :teachers {
+        text.add(token.written())
+        forms.push(token.form())
+      }
+
+      if token.is_marked { text.add("\n") }
+      text.add(token.gap.text)
+    }
+
+    paragraphs = text.lines().map(line => "{line.trim()}").filter(line => line != "")
+    books.push(Seen { title: "{at}", paragraphs, forms })
+  }
+
+  books
+}
+
+// `grouped` has the same books as `books`, with each word replaced by its headword.
+data Expected { books: List<Seen>, vocabulary: Set<Text>, grouped: List<model.Book> }
+
+fn Expected.new(books: [Seen]) -> Expected {
+  vocabulary = Set.of(books.flat_map(book => book.forms))
+  grouped = books.map(book => model.Book {
+    title: [],
+    text: book.forms.map(form => rules.headword(form, vocabulary)),
+  })
+
+  Expected { books, vocabulary, grouped }
 }
 
 // A book's title is its position among the drafts.
@@ -63,10 +106,10 @@ fn books_of(drafts: [Draft], secret: Str = "") -> List<Book> {
 
 data Site { files: Map<Text, Text> }
 
-fn students_site(books: [Book], max_bytes: Size) -> Site {
+fn site_for(readers: Audience, books: [Book], max_bytes: Size) -> Site {
   var files = Map<Text, Text>()
-  word_forms = Forms.parse("kind,form,base\nending,ын,")
-  build(Edition(books, :students), Alphabet.parse("а н ө ы"), word_forms, max_bytes, made => {
+  word_forms = Forms.parse(rules.csv())
+  build(Edition(books, readers), Alphabet.parse("а н ө ы"), word_forms, max_bytes, made => {
     for page in made {
       expect not files.has(page.path)
       files[page.path] = page.html.text()
@@ -124,69 +167,65 @@ fn Site.results(self, target: Str) -> Text {
   if anchor is some(id) { between(rows, "<h2 id='{id}'>", "<h2")[0] } else { rows }
 }
 
-fn model_headword(form: Str, vocabulary: Set<Text>) -> Text {
-  stem = form.trim_suffix("ын")
-  if vocabulary.has(stem) { stem } else { form }
-}
-
-fn Site.check_word(self, word: Link, drafts: [Draft], vocabulary: Set<Text>) {
-  headword = model_headword(word.label, vocabulary)
-  counts = drafts.map(
-    draft => draft.student_forms().count(form => model_headword(form, vocabulary) == headword)
-  )
-
-  var listed = List<Int>()
+fn Site.check_word(self, word: Link, expected: Expected) {
+  headword = rules.headword(word.label, expected.vocabulary)
+  ranked = model.ranking(expected.grouped, headword)
   listing = @results(word.target)
-  for row in between(listing, "<p>", "</p>") {
-    book = links_to("books/", row)[0]
-    number = book.label.to_int() else panic("a title is a number")
-    listed.push(number)
-    expect row.contains(" {counts[number]} удаа")
+  links = links_to("books/", listing)
+  expect links.map(link => link.label) == ranked.map(number => expected.books[number].title)
+
+  for at, row in between(listing, "<p>", "</p>") {
+    count = expected.grouped[ranked[at]].text.count(each => each == headword)
+    expect row.starts_with("{at + 1}. ") and row.contains(" {count} удаа")
 
     bold = between(row, "<b>", "</b>")[0]
-    quoted = between(row, "<q>", "</q>")[0].replace("<b>", "").replace("</b>", "")
-    expect model_headword(unicode.lower(bold), vocabulary) == headword
-    expect drafts[number].text().contains(html.unescape(quoted))
+    quoted = html.unescape(between(row, "<q>", "</q>")[0].replace("<b>", "").replace("</b>", ""))
+    expect rules.headword(unicode.lower(bold), expected.vocabulary) == headword
+    expect expected.books[ranked[at]].paragraphs.any(paragraph => paragraph.contains(quoted))
 
-    (path, some(id)) = book.target.cut('#') else panic("a match links to its paragraph")
+    (path, some(id)) = links[at].target.cut('#') else panic("a match links to its paragraph")
+    expect between(@files[path], "<h1>", "</h1>")[0] == links[at].label
     expect between(@files[path], "<p id='{id}'>", "</p>")[0].contains(bold)
   }
-
-  for number, count in counts { expect listed.count(each => each == number) == min(count, 1) }
 }
 
-fn Site.check_shelves(self, drafts: [Draft]) {
-  student_drafts = drafts.filter(draft => not draft.is_for_teachers)
+fn Site.check_shelves(self, books: [Seen]) {
   shelf_links = links_to("shelves/", @read("index.html"))
-  expect shelf_links.size == if student_drafts.is_empty() { 0 } else { 2 }
+  expect shelf_links.size == if books.is_empty() { 0 } else { 2 }
   for shelf in shelf_links {
-    books = links_to("books/", @read(shelf.target))
-    expect books.map(book => @words_in_book(book.target))
-      == student_drafts.map(draft => draft.student_forms())
+    expect links_to("books/", @read(shelf.target))
+        .map(link => (link.label, @book_text(link.target)))
+      == books.map(book => (book.title, book.paragraphs.join("")))
   }
 }
 
-fn Site.words_in_book(self, path: Str) -> List<Text> {
-  text = html.unescape(between(@read(path), "'>", "</p>").join(" "))
-  unicode
-    .split_where(text, char => not unicode.is_letter(char))
-    .filter(word => word != "")
-    .map(unicode.lower)
+fn Site.book_text(self, path: Str) -> Text {
+  html.unescape(between(@read(path), "'>", "</p>").join(""))
+}
+
+fn Site.check_edition(self, readers: Audience, drafts: [Draft], max_bytes: Size) {
+  for _, page in @files {
+    expect page.size <= max_bytes
+    expect page.contains("Зөвхөн багшид") == (readers is :teachers)
+    expect links_to("", page).all(link => @files.has(link.target.cut('#').0))
+  }
+
+  expected = Expected(seen_by(readers, drafts))
+  reached = @words_below("index.html", "")
+  expect reached.map(word => word.label).sorted() == expected.vocabulary.keys().sorted()
+  for word in reached { @check_word(word, expected) }
+  @check_shelves(expected.books)
 }
 
 fn check_rules(drafts: [Draft], max_bytes: Size) {
-  built = students_site(books_of(drafts), max_bytes)
-  expect built.files.all((_, page) => page.size <= max_bytes)
-
-  vocabulary = Set.of(drafts.flat_map(draft => draft.student_forms()))
-  reached = built.words_below("index.html", "")
-  expect reached.map(word => word.label).sorted() == vocabulary.keys().sorted()
-  for word in reached { built.check_word(word, drafts, vocabulary) }
-  built.check_shelves(drafts)
+  for_students = site_for(:students, books_of(drafts), max_bytes)
+  for_students.check_edition(:students, drafts, max_bytes)
+  site_for(:teachers, books_of(drafts), max_bytes).check_edition(:teachers, drafts, max_bytes)
 
   // Whatever the teachers' material says, the students' pages are the same to the byte.
   guide = fixtures.book("Түлхүүр", "аа аө өа өө нууц", :teachers)
-  expect students_site([guide] + books_of(drafts, secret: " нууц\nаа"), max_bytes) == built
+  expect site_for(:students, [guide] + books_of(drafts, secret: " нууц\nаа"), max_bytes)
+    == for_students
 }
 
 test "a small library keeps every rule" (drafts: List<Draft>, spare: u8) {
