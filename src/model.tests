@@ -59,6 +59,22 @@ pub fn Table.headword(self, form: Str, vocabulary: Set<Text>) -> Text {
   }
 }
 
+// The words that can be looked up: those in the texts, their headwords and their other spellings.
+pub fn Table.listed_words(self, vocabulary: Set<Text>) -> List<Text> {
+  headwords = vocabulary.map(form => @headword(form, vocabulary))
+  spellings = @spellings.map(row => row.0) + @spellings.map(row => row.1)
+  in_use = spellings.filter(spelling => headwords.has(@headword(spelling, vocabulary)))
+  Set.of(vocabulary.keys() + headwords + in_use).keys()
+}
+
+// Sorts words that are in lower case.
+pub fn in_order(texts: [Text], alphabet: Str) -> List<Text> {
+  letters = alphabet.char_list()
+  texts.sorted_by(
+    text => text.char_list().map(char => (letters.find(char) else letters.size, char))
+  )
+}
+
 // A book, with each word of its title and its text replaced by that word's headword.
 pub data Book { title: List<Text>, text: List<Text> }
 

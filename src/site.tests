@@ -1,83 +1,12 @@
 // Builds whole sites from generated libraries, and reads their HTML as a student would. What it
-// should say is worked out from the drafts below, without any of the program's code.
+// should say is worked out from their drafts and the plain model, without the program's code.
 import html
 import random
 import unicode
 import ./audience { Audience }
+import ./drafts { Draft, Gap, Seen, alphabet_text, books_of, random_draft, rules, seen_by }
 import ./fixtures
 import ./model
-
-const rules = model.Table { endings: [("ын", "")], spellings: [], whole_words: [] }
-
-// There are few letters, so that words repeat and share prefixes.
-table Letter | text: Str {
-  a          | "а"
-  oe         | "ө"
-  latin      | "z"
-}
-
-data Draft { is_for_teachers: Bool, tokens: List<Token> }
-
-data Token {
-  stem: (Letter, Letter, Letter?),
-  has_ending: Bool,
-  is_capital: Bool,
-  is_marked: Bool,
-  gap: Gap,
-}
-
-table Gap | text: Str {
-  space   | " "
-  comma   | ", "
-  markup  | " <&'\"> "
-  line    | "\n"
-}
-
-fn Token.form(self) -> Text {
-  "{@stem.0.text}{@stem.1.text}{@stem.2?.text else ""}{if @has_ending { "ын" } else { "" }}"
-}
-
-fn Token.written(self) -> Text {
-  if @is_capital { unicode.upper(@form()) } else { @form() }
-}
-
-// `secret` is added to each marked passage.
-fn Draft.text(self, secret: Str) -> Text {
-  var text = ""
-  for token in @tokens {
-    text.add(if token.is_marked { "[[{token.written()}{secret}]]" } else { token.written() })
-    text.add(token.gap.text)
-  }
-
-  text
-}
-
-// What one audience should see of a draft.
-data Seen { title: Text, paragraphs: List<Text>, forms: List<Text> }
-
-fn seen_by(readers: Audience, drafts: [Draft]) -> List<Seen> {
-  var books = List<Seen>()
-  for at, draft in drafts {
-    if draft.is_for_teachers and readers is :students { continue }
-
-    var text = "", forms = List<Text>()
-    for token in draft.tokens {
-      if token.is_marked { text.add("\n") }
-      if not token.is_marked or readers is :teachers {
-        text.add(token.written())
-        forms.push(token.form())
-      }
-
-      if token.is_marked { text.add("\n") }
-      text.add(token.gap.text)
-    }
-
-    paragraphs = text.lines().map(line => "{line.trim()}").filter(line => line != "")
-    books.push(Seen { title: "{at}", paragraphs, forms })
-  }
-
-  books
-}
 
 // `grouped` has the same books as `books`, with each word replaced by its headword.
 data Expected { books: List<Seen>, vocabulary: Set<Text>, grouped: List<model.Book> }
@@ -85,23 +14,11 @@ data Expected { books: List<Seen>, vocabulary: Set<Text>, grouped: List<model.Bo
 fn Expected.new(books: [Seen]) -> Expected {
   vocabulary = Set.of(books.flat_map(book => book.forms))
   grouped = books.map(book => model.Book {
-    title: [],
+    title: [rules.headword(book.title_form, vocabulary)],
     text: book.forms.map(form => rules.headword(form, vocabulary)),
   })
 
   Expected { books, vocabulary, grouped }
-}
-
-// A book's title is its position among the drafts.
-fn books_of(drafts: [Draft], secret: Str = "") -> List<Book> {
-  List.filled_by(drafts.size, at => {
-    draft = drafts[at]
-    fixtures.book(
-      "{at}",
-      draft.text(secret),
-      if draft.is_for_teachers { :teachers } else { :students },
-    )
-  })
 }
 
 data Site { files: Map<Text, Text> }
@@ -109,7 +26,7 @@ data Site { files: Map<Text, Text> }
 fn site_for(readers: Audience, books: [Book], max_bytes: Size) -> Site {
   var files = Map<Text, Text>()
   word_forms = Forms.parse(rules.csv())
-  build(Edition(books, readers), Alphabet.parse("а н ө ы"), word_forms, max_bytes, made => {
+  build(Edition(books, readers), Alphabet.parse(alphabet_text), word_forms, max_bytes, made => {
     for page in made {
       expect not files.has(page.path)
       files[page.path] = page.html.text()
@@ -172,7 +89,7 @@ fn Site.check_word(self, word: Link, expected: Expected) {
   ranked = model.ranking(expected.grouped, headword)
   listing = @results(word.target)
   links = links_to("books/", listing)
-  expect links.map(link => link.label) == ranked.map(number => expected.books[number].title)
+  expect links.map(link => link.label) == ranked.map(number => expected.books[number].card.title)
 
   for at, row in between(listing, "<p>", "</p>") {
     count = expected.grouped[ranked[at]].text.count(each => each == headword)
@@ -180,8 +97,10 @@ fn Site.check_word(self, word: Link, expected: Expected) {
 
     bold = between(row, "<b>", "</b>")[0]
     quoted = html.unescape(between(row, "<q>", "</q>")[0].replace("<b>", "").replace("</b>", ""))
-    expect rules.headword(unicode.lower(bold), expected.vocabulary) == headword
-    expect expected.books[ranked[at]].paragraphs.any(paragraph => paragraph.contains(quoted))
+    book = expected.books[ranked[at]]
+    position = book.written.find(bold) else panic("{bold} isn't a whole word of the book")
+    expect expected.grouped[ranked[at]].text[position] == headword
+    expect book.paragraphs.any(paragraph => paragraph.contains(quoted))
 
     (path, some(id)) = links[at].target.cut('#') else panic("a match links to its paragraph")
     expect between(@files[path], "<h1>", "</h1>")[0] == links[at].label
@@ -189,13 +108,22 @@ fn Site.check_word(self, word: Link, expected: Expected) {
   }
 }
 
+fn shelf_names(books: [Seen]) -> List<Text> {
+  subjects = Set.of(books.flat_map(book => book.card.subjects).map(unicode.lower))
+  grades = Set.of(books.flat_map(book => book.card.grades))
+  model.in_order(subjects.keys(), alphabet_text)
+    + grades.keys().sorted().map(grade => "{grade}-р анги")
+}
+
 fn Site.check_shelves(self, books: [Seen]) {
   shelf_links = links_to("shelves/", @read("index.html"))
-  expect shelf_links.size == if books.is_empty() { 0 } else { 2 }
+  expect shelf_links.map(shelf => unicode.lower(shelf.label)) == shelf_names(books)
   for shelf in shelf_links {
-    expect links_to("books/", @read(shelf.target))
-        .map(link => (link.label, @book_text(link.target)))
-      == books.map(book => (book.title, book.paragraphs.join("")))
+    shelved = books.filter(book => shelf_names([book]).has(unicode.lower(shelf.label)))
+    links = links_to("books/", @read(shelf.target))
+    expect links.map(link => link.label) == shelved.map(book => book.card.title)
+    expect links.map(link => @book_text(link.target))
+      == shelved.map(book => book.paragraphs.join(""))
   }
 }
 
@@ -203,55 +131,43 @@ fn Site.book_text(self, path: Str) -> Text {
   html.unescape(between(@read(path), "'>", "</p>").join(""))
 }
 
-fn Site.check_edition(self, readers: Audience, drafts: [Draft], max_bytes: Size) {
+fn Site.check_edition(self, readers: Audience, library: [Draft], max_bytes: Size) {
   for _, page in @files {
     expect page.size <= max_bytes
     expect page.contains("Зөвхөн багшид") == (readers is :teachers)
     expect links_to("", page).all(link => @files.has(link.target.cut('#').0))
   }
 
-  expected = Expected(seen_by(readers, drafts))
+  expected = Expected(seen_by(readers, library))
   reached = @words_below("index.html", "")
-  expect reached.map(word => word.label).sorted() == expected.vocabulary.keys().sorted()
+  expect reached.map(word => word.label)
+    == model.in_order(rules.listed_words(expected.vocabulary), alphabet_text)
   for word in reached { @check_word(word, expected) }
   @check_shelves(expected.books)
 }
 
-fn check_rules(drafts: [Draft], max_bytes: Size) {
-  for_students = site_for(:students, books_of(drafts), max_bytes)
-  for_students.check_edition(:students, drafts, max_bytes)
-  site_for(:teachers, books_of(drafts), max_bytes).check_edition(:teachers, drafts, max_bytes)
+fn check_rules(library: [Draft], max_bytes: Size) {
+  for_students = site_for(:students, books_of(library), max_bytes)
+  for_students.check_edition(:students, library, max_bytes)
+  site_for(:teachers, books_of(library), max_bytes).check_edition(:teachers, library, max_bytes)
 
   // Whatever the teachers' material says, the students' pages are the same to the byte.
   guide = fixtures.book("Түлхүүр", "аа аө өа өө нууц", :teachers)
-  expect site_for(:students, [guide] + books_of(drafts, secret: " нууц\nаа"), max_bytes)
+  expect site_for(:students, [guide] + books_of(library, secret: " нууц\nаа"), max_bytes)
     == for_students
 }
 
-test "a small library keeps every rule" (drafts: List<Draft>, spare: u8) {
-  check_rules(drafts, 1500 + Int(spare))
-}
-
-fn random_letter(edit rng: random.Rng) -> Letter { Letter.all[rng.below(3)] }
-
-fn random_token(edit rng: random.Rng, gaps: [Gap]) -> Token {
-  third: Letter? = if rng.below(3) == 0 { none } else { random_letter(edit rng) }
-  Token {
-    stem: (random_letter(edit rng), random_letter(edit rng), third),
-    has_ending: rng.below(2) == 0,
-    is_capital: rng.below(5) == 0,
-    is_marked: rng.below(200) == 0,
-    gap: gaps[rng.below(gaps.size)],
-  }
+test "a small library keeps every rule" (library: List<Draft>, spare: u8) {
+  check_rules(library, 1500 + Int(spare))
 }
 
 test "so does one that overflows its letters, words, paragraphs and shelves" {
-  var rng = random.new(1), drafts = List<Draft>()
+  var rng = random.new(1), library = List<Draft>()
   for number in 0..20 {
-    // Every other book has no line breaks.
-    tokens = List.filled_by(10 * number, _ => random_token(edit rng, Gap.all[..3 + number % 2]))
-    drafts.push(Draft { is_for_teachers: number % 7 == 3, tokens })
+    readers: Audience = if number % 7 == 3 { :teachers } else { :students }
+    gaps = Gap.all.filter(gap => gap is not :line or number % 2 == 1)
+    library.push(random_draft(edit rng, readers, 10 * number, gaps))
   }
 
-  check_rules(drafts, each(1500, 16_000))
+  check_rules(library, each(1500, 16_000))
 }
