@@ -115,7 +115,12 @@ fn series(number: Size, prefix: [Char]) -> Series {
   Series { address: Address { section: :find, series: number }, title: capitalized(prefix) }
 }
 
-fn capitalized(prefix: [Char]) -> Text { "{unicode.title_char(prefix[0])}{spell(prefix[1..])}" }
+// A letter stays small if its capital is another letter's, or i and ı would both have the key I.
+fn capitalized(prefix: [Char]) -> Text {
+  capital = unicode.title_char(prefix[0])
+  first = if unicode.fold_char(capital) == prefix[0] { capital } else { prefix[0] }
+  "{first}{spell(prefix[1..])}"
+}
 
 fn spell(letters: [Char]) -> Text {
   var text = ""

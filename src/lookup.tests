@@ -28,6 +28,14 @@ test "a crowded letter leads straight to the prefix where its words differ" {
   expect first.html.text().contains("href='../../find/0/1-1.html'>Номм</a>")
 }
 
+test "two letters that share a capital have different keys" {
+  found = built(
+    [Entry { headword: "ilk", forms: ["ilk"] }, Entry { headword: "ılık", forms: ["ılık"] }],
+    2000,
+  )
+  expect found.front_rows == [pages.key("find/0/0-1.html", "I"), pages.key("find/0/1-1.html", "ı")]
+}
+
 test "words that share thousands of letters take little memory" {
   forms = "мноөу".char_list().map(letter => "{"м".repeat(3000)}{letter}")
   entries = [Entry { headword: "м", forms }]
