@@ -14,3 +14,4 @@ test "other letters follow the alphabet, and spaces and digits precede it" {
 expect Alphabet.parse("а б\nА") fails Mistake { line: 2, message: "\"А\" is listed twice" }
 expect Alphabet.parse("а, б") fails Mistake { line: 1, message: "\"а,\" isn't a single letter" }
 expect Alphabet.parse(" \n") fails Mistake { line: 1, message: "there are no letters" }
+expect Alphabet.parse("а , б") fails Mistake { line: 1, message: "\",\" isn't a single letter" }

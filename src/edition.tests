@@ -10,3 +10,4 @@ fn seen_by(readers: Audience) -> List<Text> {
 
 expect seen_by(:students) == ["но|м|ус|гал"]
 expect seen_by(:teachers) == ["хариу", "но|нууц|м|ус|гал"]
+expect fixtures.book("Ном", "а\u{b}б\u{c}в").paragraphs() == ["а", "б", "в"]

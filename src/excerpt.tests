@@ -12,3 +12,9 @@ test "a long paragraph is cut between words" {
     == "{"сургууль ".repeat(4)}<ном>{" сургууль".repeat(4)}"
   expect shown("{"а".repeat(50)}-ном-{"а".repeat(50)}", 1) == "<ном>"
 }
+
+test "80 bytes are kept on each side" {
+  margin = "1".repeat(80)
+  expect shown("{margin}ном{margin}", 0) == "{margin}<ном>{margin}"
+  expect shown("1{margin}ном{margin}1", 0) == "<ном>"
+}

@@ -66,3 +66,15 @@ test "the first occurrence with the most text around it is quoted" {
   expect entries[0].matches[0].quoted
     is Occurrence { paragraph: 1, span: Span { start: 5, end: 11 }, .. }
 }
+
+// Each line has ном, with these numbers of bytes before and after it.
+fn quoted_line(margins: [(Size, Size)]) -> Size {
+  lines = margins.map(((before, after)) => "{"1".repeat(before)}ном{"1".repeat(after)}")
+  entries_of([book("А", lines.join("\n"))])[0].matches[0].quoted.paragraph
+}
+
+test "text counts on both sides of an occurrence, up to 80 bytes on each" {
+  expect quoted_line([(79, 0), (80, 0), (81, 0)]) == 1
+  expect quoted_line([(0, 79), (0, 80), (0, 81)]) == 1
+  expect quoted_line([(500, 0), (41, 40), (0, 500)]) == 1
+}

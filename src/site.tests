@@ -80,8 +80,10 @@ fn Site.words_below(self, path: Str, prefix: Str) -> List<Link> {
 
 fn Site.results(self, target: Str) -> Text {
   (path, anchor) = target.cut('#')
-  rows = @read(path)
-  if anchor is some(id) { between(rows, "<h2 id='{id}'>", "<h2")[0] } else { rows }
+  id = anchor else return @read(path)
+
+  // A browser only looks for the anchor on the page that the link names.
+  between(@files[path], "<h2 id='{id}'>", "<h2")[0]
 }
 
 fn Site.check_word(self, word: Link, expected: Expected) {

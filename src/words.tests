@@ -1,6 +1,7 @@
 expect list("«Өвөл» ирлээ, 1921 онд!") == ["өвөл", "ирлээ", "онд"]
 expect list("Бат-Эрдэнэ reads") == ["бат", "эрдэнэ", "reads"]
 expect list("H2O don't д’Арк") == ["h", "o", "don", "t", "д", "арк"]
+expect list("किताब") == ["किताब"]
 expect list(" 2 + 2 ").is_empty()
 
 test "how a word was typed doesn't matter" {
