@@ -39,10 +39,13 @@ fn linked_titles(path: Str) -> Text {
   links.filter_map(link => link.cut('<').0.cut('>').1).join(", ")
 }
 
-fn largest_file(folder: Str) -> Int {
+fn page_sizes(folder: Str) -> List<Int> {
   files = main_host().edit_disk((edit disk) => disk.files.entry_list())
-  files.filter(file => file.key.starts_with("{folder}/")).map(file => file.value.size).max() else 0
+  saved = files.filter(file => file.key.starts_with("{folder}/") and file.key.ends_with(".html"))
+  saved.map(file => file.value.size)
 }
+
+fn largest_page(folder: Str) -> Int { page_sizes(folder).max() else panic("there's a front page") }
 
 test "the front page leads to a shelf, and the shelf to a book" with scenarios {
   with_library(() => {
@@ -80,6 +83,15 @@ test "shelves, and books that tie, are in the alphabet's order of their whole ti
     for path in ["shelves/0/0-1.html", "shelves/0/1-1.html", "words/0/0-1.html"] {
       expect linked_titles("out/{path}") == "ном, НОМ, Ном 2, Ном ус, Номон, Нөм, Нум, Өс, Ус"
     }
+  })
+}
+
+test "the summary gives the sizes of the pages that were saved" with scenarios {
+  with_library(() => {
+    write_file("in/a.txt", "ном ".repeat(40))
+    result = run_command("in out")
+    sizes = "{page_sizes("out").sum().with_commas()} bytes, largest {largest_page("out")}"
+    expect result == CommandResult { stdout: "out: 1 book for students on 6 pages ({sizes})\n" }
   })
 }
 
@@ -138,7 +150,7 @@ test "both editions keep to the limit that's given, or else to 16,000 bytes" wit
     (option, limit) = each(("", 16_000), (" --max-bytes 2000", 2000))
     write_file("in/a.txt", "ном ".repeat(3000))
     expect run_command("in out --teachers staff{option}").exit_code == 0
-    for folder in ["out", "staff"] { expect limit - 400 < largest_file(folder) <= limit }
+    for folder in ["out", "staff"] { expect limit - 400 < largest_page(folder) <= limit }
   })
 }
 
@@ -185,6 +197,13 @@ test "a book that's marked for teachers later leaves no page behind" with scenar
     for section in ["books", "words", "find", "shelves"] {
       expect read_file("out/{section}/0/0-1.html") is none
     }
+  })
+}
+
+test "a folder with nothing but a file manager's clutter can be built in" with scenarios {
+  with_library(() => {
+    write_file("out/{each(".DS_Store", "Thumbs.db", "desktop.ini")}", "")
+    expect run_command("in out").exit_code == 0
   })
 }
 
