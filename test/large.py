@@ -44,14 +44,14 @@ def write_library(book_count):
     return used
 
 
-def crawl():
+def crawl(folder):
     """Returns the pages that links lead to, and the words that the prefix pages list."""
     reached, waiting, listed = {"index.html"}, ["index.html"], []
     while waiting:
         path = waiting.pop()
-        data = Path("out", path).read_bytes()
-        assert len(data) <= MAX_BYTES, f"{path} is too large"
-        assert b"secret" not in data, f"{path} has teachers' material"
+        data = Path(folder, path).read_bytes()
+        assert len(data) <= MAX_BYTES, f"{folder}/{path} is too large"
+        assert folder == "staff" or b"secret" not in data, f"{path} has teachers' material"
         for target, label in re.findall(r"href='(?:\.\./\.\./)?([^'#]*)[^>]*>([^<]*)", data.decode()):
             if path.startswith("find/") and target.startswith("words/"):
                 listed.append(label)
@@ -63,7 +63,8 @@ def crawl():
 
 used = write_library(int(sys.argv[1]) if len(sys.argv) > 1 else 40)
 subprocess.run([os.environ["PROGRAM"], "library", "out", "--teachers", "staff"], check=True)
-reached, listed = crawl()
-assert sorted(listed) == sorted(used), "each word should be listed exactly once"
-assert reached == {page.relative_to("out").as_posix() for page in Path("out").rglob("*.html")}
+for folder, words in [("out", used), ("staff", used | {"secret"})]:
+    reached, listed = crawl(folder)
+    assert sorted(listed) == sorted(words), "each word should be listed exactly once"
+    assert reached == {page.relative_to(folder).as_posix() for page in Path(folder).rglob("*.html")}
 assert "secret" in Path("staff/index.html").read_text(encoding="utf-8")
