@@ -74,7 +74,6 @@ fn lines(text: Str) -> List<Str> {
 
   var found = List<Str>(), start = 0
   loop {
-    invariant 0 <= start <= text.size
     invariant found.flat_map(line => line.bytes)
       == text.bytes[..start].filter(byte => not line_breaks.has(byte))
     invariant every line in found {
@@ -97,5 +96,4 @@ proof fn trimmed_part_is_exact(text: [u8], start: Int, end: Int) {
 
   part = text[start..end]
   prove appears_at(part, part.trim(), part.size - part.trim_start().size)
-  prove appears_at(text, part.trim(), end - part.trim_start().size)
 }

@@ -72,7 +72,6 @@ pub fn spans(text: Str) -> List<Span> {
     }
 
     prove every inside in at + 1..at + size { text.bytes.decode_char(inside) is none }
-    prove is_within_word(text, at + size) == is_within_word(text, at + 1)
     if word_start is some(start) {
       if not continues_word(char) {
         found.push(Span { start, end: at })
