@@ -43,7 +43,7 @@ spec fn cover_text(entries: [Entry], number: Int, text: Str) -> Bool {
   }
 }
 
-spec fn cover_book(entries: [Entry], number: Int, book: Book) -> Bool {
+pub spec fn cover_book(entries: [Entry], number: Int, book: Book) -> Bool {
   book.paragraphs() returns _
     and every text in book.paragraphs() { cover_text(entries, number, text) }
 }

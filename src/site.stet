@@ -12,6 +12,10 @@ import ./reading
 import ./results { Source }
 import ./shelves { Shelf }
 
+spec fn cover_edition(entries: [index.Entry], visible: Edition) -> Bool {
+  every number, book in visible.books { index.cover_book(entries, number, book) }
+}
+
 // Passes pages to `save` as they're made, since together they're many times the size of the books.
 pub fn build<E>(
   visible: Edition,
@@ -20,6 +24,11 @@ pub fn build<E>(
   max_bytes: Size,
   save: fn([Page]) fails E,
 ) {
+  // The words' pages and the prefixes are made from an index of the whole edition.
+  claim if succeeds { results.build called and lookup.build called }
+  claim before results.build(_, entries, _, _) { cover_edition(entries, visible) }
+  claim before lookup.build(_, entries, _, _) { cover_edition(entries, visible) }
+
   layout = Layout { readers: visible.readers, max_bytes }
   sources = build_books(layout, visible.books, save)
 
