@@ -278,6 +278,17 @@ test "a file whose name is nearly a page's is left alone" with scenarios {
   })
 }
 
+test "an edited copy of the front page is left alone" with scenarios {
+  with_library(() => {
+    expect run_command("in out").exit_code == 0
+    front = read_file("out/index.html") else panic("it was built")
+    edited = front.replace("Номын сан", "Шинэ номууд")
+    write_file("out/index-2027.html", edited)
+    expect run_command("in out") == refusal("building here would delete out/index-2027.html")
+    expect read_file("out/index-2027.html") == edited
+  })
+}
+
 test "a build that can't keep to the limit leaves the last pages" with scenarios {
   with_library(() => {
     expect run_command("in out").exit_code == 0
