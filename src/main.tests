@@ -5,6 +5,7 @@ import server/scenarios {
   CommandResult, check_all_or_nothing, check_concurrent, main_host, read_file, remove_file,
   run_command, write_file,
 }
+import ./address { Address }
 
 const books_csv = """
   file,title,author,subjects,grades,audience
@@ -286,6 +287,25 @@ test "an edited copy of the front page is left alone" with scenarios {
     write_file("out/index-2027.html", edited)
     expect run_command("in out") == refusal("building here would delete out/index-2027.html")
     expect read_file("out/index-2027.html") == edited
+  })
+}
+
+test "a file that the last build didn't write is left alone, even with a page's name" (
+  at: Address,
+  page: u8,
+) with scenarios {
+  with_library(() => {
+    expect run_command("in out --teachers staff").exit_code == 0
+    path = "{each("out", "staff")}/{at.path(page)}"
+    was_built = read_file(path) is not none
+    write_file(path, "mine")
+    result = run_command("in out --teachers staff")
+    if was_built {
+      expect result.exit_code == 0
+    } else {
+      expect result == refusal("building here would delete {path}")
+      expect read_file(path) == "mine"
+    }
   })
 }
 
