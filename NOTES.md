@@ -27,6 +27,7 @@
 - A mark for teachers ends the paragraph, in both editions.
 - Subjects that differ only in case share a shelf. A grade is any whole number from 0, and ranges such as 3-5 are refused.
 - A file can be listed only once. It has to be inside the library folder, and links there aren't followed.
-- `edition.txt` in a built folder says who it's for, and a build for the other audience is refused there. Empty folders, `.DS_Store`, `Thumbs.db` and `desktop.ini` go with the old pages, as do edits to the pages themselves, and any file with a name such as index-2.html that a page could have.
+- `edition.txt` in a built folder says who it's for, and lists its pages. It isn't a page, so the byte limit doesn't apply to it. A build for the other audience is refused there, and so is any build if the list is missing.
+- Empty folders, `.DS_Store`, `Thumbs.db` and `desktop.ini` go with the old pages, as do edits to the pages themselves.
 - Neither audience's folder may be inside the other's, even by a link or a name in another case.
 - The students' folder is saved before the teachers', and stays updated if the teachers' then fails.

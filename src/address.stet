@@ -28,22 +28,6 @@ pub fn Address.link_from(self, source: Section, page: Int = 1) -> Text {
   if source is :front { @path(page) } else { "../../{@path(page)}" }
 }
 
-const not_digits = ascii_set_where(byte => not byte.is_digit())
-
-// Whether a build could have given a page this path.
-pub fn is_page_path(path: Str) -> Bool {
-  match path.split_in(not_digits).filter_map(part => part.to_int()) {
-    [] => path == front.path(1)
-    [page] => path == front.path(page)
-    [_, number, page] => Size.of(number) is some(series)
-      and Section.all.any(section => path == Address { section, series }.path(page))
-    else => false
-  }
-}
-
-test "a page's path is recognized" (at: Address, page: u8) { expect is_page_path(at.path(page)) }
-
-expect not is_page_path("books/1/notes.html")
 expect front.link_from(:words) == "../../index.html"
 expect front.link_from(:front, page: 2) == "index-2.html"
 expect Address { section: :words, series: 1234 }.link_from(:front) == "words/12/1234-1.html"

@@ -213,7 +213,7 @@ test "a folder with someone's own files is left alone" with scenarios {
     expect run_command("in in") == refusal("building here would delete in/a.txt")
 
     write_file("site/index.html", "mine")
-    expect run_command("in site") == refusal("site isn't empty, and wasn't built for students")
+    expect run_command("in site") == refusal("building here would delete site/index.html")
     expect read_file("site/index.html") == "mine"
 
     expect run_command("in out").exit_code == 0
@@ -306,6 +306,24 @@ test "a file that the last build didn't write is left alone, even with a page's 
       expect result == refusal("building here would delete {path}")
       expect read_file(path) == "mine"
     }
+  })
+}
+
+test "a folder whose list of pages is missing or cut short is left alone" with scenarios {
+  with_library(() => {
+    expect run_command("in out").exit_code == 0
+    (stamp, message) = each(
+      ("", "out isn't empty, and wasn't built for students"),
+      (
+        "finding-pages for students\n",
+        "out has no list of its pages: move it away, and build again",
+      ),
+      ("finding-pages for students\nbooks/0", "building here would delete out/books/0/0-1.html"),
+    )
+
+    write_file("out/edition.txt", stamp)
+    expect run_command("in out") == refusal(message)
+    expect file_has("out/books/0/0-1.html", "Номын ном")
   })
 }
 

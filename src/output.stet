@@ -3,16 +3,16 @@ import error
 import file_trees
 import io
 import system
-import ./address
 import ./audience { Audience }
 import ./pages { Page }
 
 pub data Totals { pages: Int = 0, bytes: Int = 0, largest: Int = 0 }
 
-// This file says that the folder was built by this program, and for whom.
+// This file says who the folder was built for, and then lists the pages. A name alone doesn't tell
+// a page from someone's own file.
 const stamp_name = "edition.txt"
 
-fn stamp(readers: Audience) -> Text { "finding-pages for {readers}\n" }
+fn stamp_heading(readers: Audience) -> Text { "finding-pages for {readers}\n" }
 
 // File managers leave these in folders that they've shown.
 const clutter: List<Text> = [".DS_Store", "Thumbs.db", "desktop.ini"]
@@ -24,20 +24,30 @@ pub fn check_replaceable(path: Path, readers: Audience) {
   if not io.exists(path) { return }
 
   folder = io.Folder.open_to_read(path)
-  files = folder
-    .walk("", _ => true)
-    .filter(entry => entry.stat.kind is not :folder and not is_clutter(entry.name))
-  if files.is_empty() { return }
+  built = built_files(folder, readers)
+  for entry in folder.walk("", _ => true) {
+    if entry.stat.kind is :folder or is_clutter(entry.name) or built.has(entry.name) { continue }
+    fail Refusal { message: "building here would delete {folder.name_of(entry.name)}" }
+  }
+}
 
-  for file in files {
-    if file.name != stamp_name and not address.is_page_path(file.name) {
-      fail Refusal { message: "building here would delete {folder.name_of(file.name)}" }
+// The files that the last build wrote in the folder. Fails if it wasn't for these readers.
+fn built_files(folder: io.Folder, readers: Audience) -> Set<Text> {
+  if not folder.exists(stamp_name) { return Set() }
+
+  stamp = folder.read(stamp_name).utf8_lossy()
+  listed = stamp.strip_prefix(stamp_heading(readers))
+    else fail Refusal { message: "{folder.name} isn't empty, and wasn't built for {readers}" }
+  if listed.is_empty() {
+    fail Refusal {
+      message: "{folder.name} has no list of its pages: move it away, and build again",
     }
   }
 
-  if not folder.exists(stamp_name) or folder.read(stamp_name) != stamp(readers).bytes {
-    fail Refusal { message: "{folder.name} isn't empty, and wasn't built for {readers}" }
-  }
+  var paths = Set<Text>()
+  _ = paths.add(stamp_name)
+  for path in listed.lines() { _ = paths.add(path) }
+  paths
 }
 
 fn is_clutter(path: Str) -> Bool { clutter.any(name => path.split('/').last() == name) }
@@ -60,13 +70,16 @@ pub fn save<E>(
 
   var totals = Totals {}
   file_trees.save_tree_with(folder, options, (edit tree) => {
-    tree.add_file(stamp_name, add => add(stamp(readers)))
+    var stamp = stamp_heading(readers)
     build(series => {
       for page in series {
         tree.add_file(page.path, add => add(page.html.text()))
+        stamp.add("{page.path}\n")
         totals.count(page)
       }
     })
+
+    tree.add_file(stamp_name, add => add(stamp))
 
     // This comes last, to notice anything that was put in the folder during the build.
     check_replaceable(folder, readers)
