@@ -14,3 +14,36 @@ test "a mark with a third bracket against it is refused, with its line" {
   unclear = each("[[Хариу: (0; 5]]]", "[[[хариу]] гэж бич]", "[асуулт [[хариу]]]")
   expect passages("а\n[[а]]\n{unclear}\nа") fails Mistake { line: 3, .. }
 }
+
+table Symbol | text: Str {
+  letter     | "а"
+  space      | " "
+  opening    | "["
+  closing    | "]"
+}
+
+fn without_marks(symbols: [Symbol]) -> Text {
+  var text = ""
+  for symbol in symbols {
+    if not text.ends_with(symbol.text) { text.add(symbol.text) }
+  }
+
+  text
+}
+
+test "a text is divided as its writer meant, or refused if a bracket runs into a mark" (
+  before: List<Symbol>,
+  answer: List<Symbol>,
+  after: List<Symbol>,
+) {
+  meant = [before, answer, after].map(symbols => without_marks(symbols))
+  text = "{meant[0]}[[{meant[1]}]]{meant[2]}"
+  is_start_unclear = meant[0].ends_with("[") or meant[1].starts_with("[")
+  is_end_unclear = meant[1].ends_with("]") or meant[2].starts_with("]")
+  found = passages(text) catch _ {
+    expect is_start_unclear or is_end_unclear
+    return
+  }
+
+  expect found.map(passage => passage.text) == meant
+}
