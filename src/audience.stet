@@ -14,8 +14,8 @@ spec fn as_written(passage: Passage) -> [u8] {
 
 spec fn has_no_mark(text: Str) -> Bool { not text.contains("[[") and not text.contains("]]") }
 
-// Divides a text at its marks. Marks that don't pair up are refused, since a guess at what was
-// meant could show students the answers.
+// Divides a text at its marks. Marks that don't pair up, or that have a third bracket against them,
+// are refused, since a guess at what was meant could show students the answers.
 pub fn passages(text: Str) -> List<Passage> {
   claim if succeeds {
     result.flat_map(passage => as_written(passage)) == text.bytes
@@ -23,6 +23,10 @@ pub fn passages(text: Str) -> List<Passage> {
 
   claim if succeeds {
     every passage in result { has_no_mark(passage.text) }
+  }
+
+  for run in ["[[[", "]]]"] {
+    if text.contains(run) { fail unclear(text, run) }
   }
 
   var found = List<Passage>(), rest = text
@@ -47,4 +51,12 @@ fn unpaired(text: Str, rest: Str, mark: Str) -> Mistake {
   (before, _) = rest.cut_text(mark)
   line = 1 + text.count("\n") - rest.count("\n") + before.count("\n")
   Mistake { line, message: "this {mark} has no partner, so it isn't clear what's for teachers" }
+}
+
+fn unclear(text: Str, run: Str) -> Mistake {
+  (before, _) = text.cut_text(run)
+  Mistake {
+    line: 1 + before.count("\n"),
+    message: "it isn't clear which two of {run} are the mark: put a space between it and the third",
+  }
 }
