@@ -112,6 +112,17 @@ test "a text that can't be used is reported, and nothing is built" with scenario
   })
 }
 
+test "a catalog that was saved empty leaves the last pages" with scenarios {
+  with_library(() => {
+    expect run_command("in out").exit_code == 0
+    write_file("in/books.csv", "")
+    columns = "file, title, author, subjects, grades, audience"
+    expect run_command("in out")
+      == refusal("in/books.csv, line 1: this line has to name the columns {columns}")
+    expect file_has("out/books/0/0-1.html", "Номын ном")
+  })
+}
+
 test "a limit that's too small is reported, and nothing is built" with scenarios {
   with_library(() => {
     result = run_command("in out --max-bytes 100")
