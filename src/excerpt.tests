@@ -18,3 +18,8 @@ test "80 bytes are kept on each side" {
   expect shown("{margin}ном{margin}", 0) == "{margin}<ном>{margin}"
   expect shown("1{margin}ном{margin}1", 0) == "<ном>"
 }
+
+test "a long paragraph is cut at a no-break space or a tab too" {
+  expect shown("{"сургууль\u{a0}".repeat(20)}ном{"\tсургууль".repeat(20)}", 20)
+    == "{"сургууль\u{a0}".repeat(4)}<ном>{"\tсургууль".repeat(4)}"
+}

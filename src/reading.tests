@@ -1,4 +1,6 @@
+import html
 import ./fixtures
+import ./words
 
 expect cut_to_fit("ном сар ус", 15) == ["ном сар ", "ус"]
 expect cut_to_fit("ном сар ус", 18) == ["ном сар ус"]
@@ -24,4 +26,23 @@ test "a link to a place leads to the block that has it" {
     == "../../books/3/3-4.html#p3"
   expect laid_out[3].html.text().contains("<p id='p3'>ном ")
   expect laid_out[3].html.text().contains("төгсгөл</p>")
+}
+
+// The text of each paragraph on a book's pages.
+fn blocks_of(title: Str, text: Str, max_bytes: Size) -> List<Text> {
+  (laid_out, _) = lay_out(Layout { readers: :students, max_bytes }, 0, fixtures.book(title, text))
+  all_html = laid_out.map(page => page.html.text()).join("")
+  all_html.split_text("<p id=")[1..]
+    .filter_map(row => row.cut('<').0.cut('>').1)
+    .map(block => html.unescape(block))
+}
+
+test "a long paragraph with no plain spaces is cut between its words" {
+  text = "сургууль{each("\u{a0}", "\t", ",")}".repeat(2000)
+  expect Set.of(blocks_of("Ном", text, 16_000).flat_map(words.list)).keys() == ["сургууль"]
+}
+
+test "a title that leaves no room for a word is reported" {
+  title = "Ерөнхий боловсролын сургуулийн тавдугаар ангийн сурах бичиг"
+  expect blocks_of(title, "сургууль", 900) fails pages.TooLarge { .. }
 }
