@@ -72,7 +72,7 @@ fn Word.form(self) -> Text {
   "{@stem.0.text}{@stem.1?.text else ""}{@stem.2?.text else ""}{@suffix.text}"
 }
 
-fn Word.written(self) -> Text {
+pub fn Word.written(self) -> Text {
   match @typing {
     :lower => @form()
     :upper => unicode.upper(@form())

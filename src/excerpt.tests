@@ -23,3 +23,19 @@ test "a long paragraph is cut at a no-break space or a tab too" {
   expect shown("{"сургууль\u{a0}".repeat(20)}ном{"\tсургууль".repeat(20)}", 20)
     == "{"сургууль\u{a0}".repeat(4)}<ном>{"\tсургууль".repeat(4)}"
 }
+
+const spaces: List<Char> = List
+  .filled_by(0x3001, code => u32(code))
+  .filter_map(code => Char.of(code))
+  .filter(char => char.is_space())
+
+test "each side is within one word of 80 bytes, whatever kind of space it has" (sizes: List<u8>) {
+  space = each(spaces)
+  side = sizes.map(size => "{"а".repeat(1 + Int(size) % 8)}{space}").join("").repeat(5)
+  paragraph = "{side}ном{space}{side}"
+  found = around(paragraph, Span { start: side.size, end: side.size + "ном".size })
+  longest_word = "аааааааа{space}".size
+  for kept in [found.before, found.after] {
+    expect kept.size >= min(side.size, 80 - longest_word - space.utf8_size())
+  }
+}

@@ -1,4 +1,5 @@
 import html
+import ./drafts { Word }
 import ./fixtures
 import ./words
 
@@ -45,4 +46,14 @@ test "a long paragraph with no plain spaces is cut between its words" {
 test "a title that leaves no room for a word is reported" {
   title = "Ерөнхий боловсролын сургуулийн тавдугаар ангийн сурах бичиг"
   expect blocks_of(title, "сургууль", 900) fails pages.TooLarge { .. }
+}
+
+test "a book's pages have its words whole, whatever is between them and whatever the limit" (
+  drawn: List<Word>,
+  gap: Char,
+  spare: u8,
+) {
+  text = drawn.map(word => "{word.written()}{gap}").join("").repeat(5)
+  blocks = blocks_of("Ном", text, 650 + Int(spare)) catch pages.TooLarge(_) { return }
+  expect blocks.flat_map(words.list) == words.list(text)
 }
