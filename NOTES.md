@@ -24,6 +24,7 @@
 - As few endings come off as will leave a known word, longest first, and then the same is tried on that word. Endings of one length are tried in the table's order. Words whose replacements lead in a circle are listed under the first of them in Unicode's order.
 - Books with the word in their title rank first. Then they go by uses of the word, divided by the book's length plus the average length, in whole words. Ties, and shelves, are in order of title, and equal titles keep the catalog's order.
 - The excerpt is from the first occurrence that has the most text around it, up to 80 bytes on each side. It never crosses a line break or a mark.
+- A paragraph that's too long for a page is cut after a space of any kind, or else between words. A word that doesn't fit beside its book's title stops the build.
 - A mark for teachers ends the paragraph, in both editions.
 - Subjects that differ only in case share a shelf. A grade is any whole number from 0, and ranges such as 3-5 are refused.
 - A file can be listed only once. It has to be inside the library folder, and links there aren't followed.

@@ -1,4 +1,5 @@
 // A short passage around one occurrence of a word.
+import unicode
 import ./words { Span }
 
 // About 40 Cyrillic letters.
@@ -25,14 +26,17 @@ pub fn around(paragraph: Str, span: Span) -> Excerpt {
 // These two only cut at a space, so an excerpt never shows part of a word.
 fn last_words(text: Str) -> Str {
   if text.size <= context_bytes { return text }
-  text.last_bytes(context_bytes).cut(' ').1 else ""
+  (_, whole) = unicode.split_prefix_where(text.last_bytes(context_bytes), is_not_space)
+  unicode.split_prefix_where(whole, Char.is_space).1
 }
 
 fn first_words(text: Str) -> Str {
   if text.size <= context_bytes { return text }
-  (kept, some(_)) = text.first_bytes(context_bytes).cut_last(' ') else return ""
-  kept
+  (whole, _) = unicode.split_suffix_where(text.first_bytes(context_bytes), is_not_space)
+  unicode.split_suffix_where(whole, Char.is_space).0
 }
+
+fn is_not_space(char: Char) -> Bool { not char.is_space() }
 
 // How good an excerpt this occurrence would make. A word with text on both sides says more than one
 // in a heading or a list.

@@ -1,10 +1,12 @@
 // The pages on which a book is read.
 import markup
+import unicode
 import ./address { Address, Section }
 import ./catalog { Card }
 import ./edition { Book }
 import ./labels
-import ./pages { Layout, Page, Series }
+import ./pages { Layout, Page, Series, TooLarge }
+import ./words
 
 // A place in a book: one of its paragraphs, and a byte offset in that.
 pub data Place { paragraph: Size, offset: Size }
@@ -24,8 +26,12 @@ pub fn lay_out(layout: Layout, book_number: Size, book: Book) -> (List<Page>, Co
 
   var rows: List<Html> = ["<p>{details(book.card)}</p>\n"], starts = List<Place>()
   for paragraph, text in book.paragraphs() {
+    pieces = cut_to_fit(text, room) catch e {
+      fail TooLarge { title: series.title, bytes: layout.max_bytes - room + e.bytes }
+    }
+
     var offset = 0
-    for piece in cut_to_fit(text, room) {
+    for piece in pieces {
       rows.push(block_row(starts.size, piece))
       starts.push(Place { paragraph, offset })
       offset += piece.size
@@ -53,8 +59,11 @@ pub fn details(card: Card) -> Html {
 
 fn block_row(number: Int, text: Str) -> Html { "<p id='p{number}'>{text}</p>\n" }
 
+// A word, or one character between words, needs this much room.
+data NoRoom { bytes: Size }
+
 fn cut_to_fit(paragraph: Str, room: Int) -> List<Str> {
-  claim result.flat_map(piece => piece.bytes) == paragraph.bytes
+  claim if succeeds { result.flat_map(piece => piece.bytes) == paragraph.bytes }
 
   var pieces = List<Str>(), rest = paragraph
   while not rest.is_empty() {
@@ -66,8 +75,7 @@ fn cut_to_fit(paragraph: Str, room: Int) -> List<Str> {
   pieces
 }
 
-// A piece ends after a space if it can. It has at least one character even if there's no room for
-// that, which `paginate` then reports.
+// A piece ends after a space if it can, and never inside a word.
 fn first_piece_size(text: Str, room: Int) -> Size {
   var piece = text.first_bytes(room)
   while not piece.is_empty() and escaped_size(piece) > room {
@@ -75,8 +83,20 @@ fn first_piece_size(text: Str, room: Int) -> Size {
   }
 
   if piece.size == text.size { return text.size }
-  if piece.is_empty() { return text.first_chars(1).size }
-  if piece.bytes.find_last(' ') is some(space) { space + 1 } else { piece.size }
+  (spaced, _) = unicode.split_suffix_where(piece, char => not char.is_space())
+  if not spaced.is_empty() { return spaced.size }
+
+  // One more character shows whether the piece's last word goes on.
+  longer = text[..piece.size + text[piece.size..].first_chars(1).size]
+  cut_word = words.spans(longer).last_where(word => word.end > piece.size)
+  end = cut_word?.start else piece.size
+  if end == 0 { fail NoRoom { bytes: escaped_size(smallest_piece(text)) } }
+  end
+}
+
+fn smallest_piece(text: Str) -> Str {
+  if words.spans(text).first() is some(word) and word.start == 0 { return text[..word.end] }
+  text.first_chars(1)
 }
 
 fn escaped_size(text: Str) -> Size { pages.size_of("{text}") }

@@ -5,13 +5,25 @@ import ./words
 
 expect cut_to_fit("ном сар ус", 15) == ["ном сар ", "ус"]
 expect cut_to_fit("ном сар ус", 18) == ["ном сар ус"]
-expect cut_to_fit("сургууль", 7) == ["сур", "гуу", "ль"]
+expect cut_to_fit("ном,сар,ус", 12) == ["ном,", "сар,ус"]
+expect cut_to_fit("ном,сар,ус", 13) == ["ном,сар", ",ус"]
+expect cut_to_fit("он\u{a0}1921", 8) == ["он\u{a0}", "1921"]
+expect cut_to_fit("сургууль", 7) fails NoRoom { bytes: 16 }
 expect cut_to_fit("&&&", 10) == ["&&", "&"]
-expect cut_to_fit("ус", -5) == ["у", "с"]
+expect cut_to_fit("&&&", 4) fails NoRoom { bytes: 5 }
+expect cut_to_fit("ус", -5) fails NoRoom { bytes: 4 }
 
-test "every piece fits once it's escaped" (text: Text, spare: u8) {
+test "every piece fits once it's escaped, and only a word that can't is refused" (
+  text: Text,
+  spare: u8,
+) {
   room = 10 + Int(spare)
-  expect cut_to_fit(text.repeat(9), room).all(piece => escaped_size(piece) <= room)
+  paragraph = text.repeat(9)
+  if words.spans(paragraph).any(word => word.end - word.start > room) {
+    expect cut_to_fit(paragraph, room) fails NoRoom { .. }
+  } else {
+    expect cut_to_fit(paragraph, room).all(piece => escaped_size(piece) <= room)
+  }
 }
 
 test "a link to a place leads to the block that has it" {
