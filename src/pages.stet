@@ -24,9 +24,17 @@ pub fn Layout.paginate(self, series: Series, rows: [Html]) -> List<Page> {
     every page in result { page.html.text().size <= @max_bytes }
   }
 
+  // No row is dropped to make the pages fit, and the page that links lead to is always made.
+  claim if succeeds {
+    result.sum(page => page.row_count) == rows.size and not result.is_empty()
+  }
+
   runs = pack(rows, @room(series))
   var pages = List<Page>()
   for index, run in runs {
+    invariant pages.size == index
+    invariant pages.sum(page => page.row_count) == runs[..index].flat_map(done => done).size
+
     html = @render(series, run, pager(series.address, index + 1, runs.size))
     if size_of(html) > @max_bytes { fail TooLarge { title: series.title, bytes: size_of(html) } }
     pages.push(Page { path: series.address.path(index + 1), html, row_count: run.size })
@@ -44,7 +52,7 @@ pub fn Layout.room(self, series: Series) -> Int {
 
 // Divides the rows into runs of at most `room` bytes. A row that's larger gets a run to itself.
 fn pack(rows: [Html], room: Int) -> List<List<Html>> {
-  claim identical(result.flat_map(run => run), rows)
+  claim identical(result.flat_map(run => run), rows) and not result.is_empty()
   claim every run in result { run.size <= 1 or run.sum(row => row.text().size) <= room }
 
   var runs = List<List<Html>>(), current = List<Html>(), used = 0
