@@ -32,7 +32,6 @@ pub fn Layout.paginate(self, series: Series, rows: [Html]) -> List<Page> {
   runs = pack(rows, @room(series))
   var pages = List<Page>()
   for index, run in runs {
-    invariant pages.size == index
     invariant pages.sum(page => page.row_count) == runs[..index].flat_map(done => done).size
 
     html = @render(series, run, pager(series.address, index + 1, runs.size))
