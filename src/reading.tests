@@ -13,6 +13,11 @@ expect cut_to_fit("&&&", 10) == ["&&", "&"]
 expect cut_to_fit("&&&", 4) fails NoRoom { bytes: 5 }
 expect cut_to_fit("ус", -5) fails NoRoom { bytes: 4 }
 
+test "what fits isn't refused because of the escapes that follow it" {
+  expect cut_to_fit("ном&&&&", 10) == ["ном", "&&", "&&"]
+  expect cut_to_fit("\u{202e}\"aaaa".repeat(9), 10).all(piece => escaped_size(piece) <= 10)
+}
+
 test "every piece fits once it's escaped, and only a word that can't is refused" (
   text: Text,
   spare: u8,
