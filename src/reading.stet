@@ -77,11 +77,7 @@ fn cut_to_fit(paragraph: Str, room: Int) -> List<Str> {
 
 // A piece ends after a space if it can, and never inside a word.
 fn first_piece_size(text: Str, room: Int) -> Size {
-  var piece = text.first_bytes(room)
-  while not piece.is_empty() and escaped_size(piece) > room {
-    piece = piece.first_bytes(piece.size * room / escaped_size(piece))
-  }
-
+  piece = longest_fit(text, room)
   if piece.size == text.size { return text.size }
   (spaced, _) = unicode.split_suffix_where(piece, char => not char.is_space())
   if not spaced.is_empty() { return spaced.size }
@@ -92,6 +88,20 @@ fn first_piece_size(text: Str, room: Int) -> Size {
   end = cut_word?.start else piece.size
   if end == 0 { fail NoRoom { bytes: escaped_size(smallest_piece(text)) } }
   end
+}
+
+// As much of the text's start as fits once it's escaped.
+fn longest_fit(text: Str, room: Int) -> Str {
+  piece = text.first_bytes(room)
+  if escaped_size(piece) <= room { return piece }
+
+  var used = 0
+  for (at, char) in unicode.char_indices(piece) {
+    used += escaped_size("{char}")
+    if used > room { return piece[..at] }
+  }
+
+  piece
 }
 
 fn smallest_piece(text: Str) -> Str {
