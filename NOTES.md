@@ -1,27 +1,25 @@
 # Notes
 
-## Open questions
-- Rule 6 has a gap. The old folder is last checked when every page has been written. A file that's put there after that, while the new pages are flushed to the disk and swapped in, is deleted with the old pages. That took about a second for 500 books, and takes longer on a slow disk. Closing the gap means keeping the old folder beside the new one, and so letting the program write outside the folders that it's given. Is that wanted?
-- Rule 6 holds for each folder by itself. If the teachers' build fails, the command exits with 1, but the students' pages are already new. Should they wait for the teachers'?
-- An edit to a built page, such as a greeting added to index.html, is lost at the next build. Should that be refused too? It would mean reading every old page.
-- Only the two folders on one command line are compared. After a build in `out`, `finding-pages LIBRARY other --teachers out/staff` puts the teachers' pages inside those students' pages. Noticing that means letting the program read the folders above its own. Is that wanted?
-- The brief doesn't say how material is marked for teachers. Here a whole book is marked in the catalog, and a passage, such as an answer, by `[[` and `]]`.
-  - There's no way to write those for students, so a matrix such as `[[1,2],[3,4]]` is hidden without warning. Would a rarer mark be better?
-  - A mark inside a word, as in `сур[[гуу]]ль`, splits it, so even teachers can't look that one up. Should their edition join it?
-  - A copy of a teachers' book under another name can be listed for students. Should equal texts be refused?
-- Will the librarian use Windows? Stet's documentation says that a folder can't be replaced on NTFS, so the old one would have to be removed before each build. That hasn't been tried.
-- A stress mark (кни́га) or a Latin letter that looks Cyrillic makes a different word. Should lookup ignore those? Today each needs a `spelling` row.
-- It gives no byte limit. The default is 16,000 bytes, and hasn't been tried on the school's phones.
-- It doesn't say whether the pages should hold the books too. They do, because a link to the librarian's own file would show the teachers' passages, and could be too large for a phone.
-- The Mongolian labels and the sample's table of endings need a native speaker's review. The table is only a start.
-
 ## Rules that must always hold
-1. Students never see material that's marked for teachers: not a title, a word, an excerpt or a count.
+1. Students never see material that's marked for teachers: not a title, a heading, a word, an excerpt or a count.
 2. No page is larger than the byte limit.
 3. I can reach every indexed word from the front page, by exactly one chain of prefixes.
 4. An excerpt is an exact passage of its book, and contains the word that I looked up.
 5. Nothing is dropped to make a page fit: a word lists every book that has it, and every book can be read to its end.
-6. A build never destroys my own files, and one that fails leaves the last pages as they were.
+6. A build refuses a folder that has a file of my own in it by the time the last page is written. A file that I add after that is lost, and so are my edits to built pages. Each folder is replaced whole or left as it was, but the students' stays new if the teachers' build then fails.
+7. Every paragraph of a book with headings is in exactly one section, and the contents lead to each section once.
+8. A section that's listed for a word has it as often as it says, and its link lands on the word.
+
+## Chapters and lessons
+- A line that starts with `# ` heads a chapter, and one that starts with `## ` a lesson. Only an opening `[[` may come before that. The heading is the rest of the line, up to any mark, without spaces of any kind at its ends. It's shown without its `#` signs, and indexed like any paragraph.
+- An empty heading is refused with its file and line, whoever it's for. One with only spaces or zero-width characters is empty.
+- A section runs from a heading to the next. A lesson belongs to the last chapter before it, if any. Text before the first heading is the section Эхлэл, whose name is neither indexed nor counted.
+- A heading in a teachers' passage exists only for teachers. If a book has no others, it's a book without headings for students.
+- From a shelf, a book with headings opens on its contents, and each of its reading pages links back to their first page. Lessons are set in, even those with no chapter.
+- Under a book with headings, a word lists its best three sections: those with it in their own heading, then by most uses, then the earliest. Each has its name, a lesson's chapter and its count, and links to the paragraph, or the piece of a long one, with its first use.
+- A book's match stays on one page if there's room, and otherwise goes on over the next. That of a book without headings is never divided, and stops the build if it can't fit.
+- A section's name is never cut. One that can't fit stops the build, and in a word's list a lesson's has to fit together with its chapter's.
+- `--outline` prints an edition's titles and sections, with their numbers of words. It lays out no pages, so `--max-bytes` has no effect on it.
 
 ## Other rules
 - A word is a run of letters in any script. Digits, hyphens and apostrophes separate words, and numbers aren't indexed.
@@ -31,14 +29,13 @@
 - Every form is listed under its own prefix, and so are the table's other spellings of an indexed word.
 - As few endings come off as will leave a known word, longest first, and then the same is tried on that word. Endings of one length are tried in the table's order. Words whose replacements lead in a circle are listed under the first of them in Unicode's order.
 - Books with the word in their title rank first. Then they go by uses of the word, divided by the book's length plus the average length, in whole words. Ties, and shelves, are in order of title, and equal titles keep the catalog's order.
-- The excerpt is from the first occurrence that has the most text around it, up to 80 bytes on each side. It never crosses a line break or a mark.
+- The excerpt is from the first occurrence that has the most text around it, up to 80 bytes on each side. In a book with headings, it's chosen within the best section. It never crosses a line break or a mark.
 - A paragraph that's too long for a page is cut after a space of any kind, or else between words. A word that doesn't fit beside its book's title stops the build.
-- A line ends at LF, CR, a vertical tab or a form feed. Unicode's other separators, such as U+2028, count as spaces.
+- A line ends at LF, CR, a vertical tab or a form feed. Unicode's other separators, such as U+2028, count as spaces. The line numbers in messages about a text count only LF.
 - A mark for teachers ends the paragraph, in both editions.
 - Subjects that differ only in case share a shelf. A grade is any whole number from 0, and ranges such as 3-5 are refused.
 - A table needs its header line, even if it has no rows.
 - A file can be listed only once. It has to be inside the library folder, and links there aren't followed.
 - `edition.txt` in a built folder says who it's for, and lists its pages. It isn't a page, so the byte limit doesn't apply to it. A build for the other audience is refused there, and so is any build if the list is missing.
-- Empty folders, `.DS_Store`, `Thumbs.db` and `desktop.ini` go with the old pages, as do edits to the pages themselves.
+- Empty folders, `.DS_Store`, `Thumbs.db` and `desktop.ini` go with the old pages.
 - In one build, neither audience's folder may be inside the other's, even by a link or a name in another case.
-- The students' folder is saved before the teachers', and stays updated if the teachers' then fails.
