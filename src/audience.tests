@@ -4,6 +4,7 @@ test "a marked passage can be part of a line, or several lines" {
 }
 
 expect passages("а [1]") == [Passage { audience: :students, text: "а [1]" }]
+expect passages("[ [1,2],[3,4] ]") == [Passage { audience: :students, text: "[ [1,2],[3,4] ]" }]
 
 test "a mistyped mark is refused, with its line" {
   mistyped = each("[[б", "[б]]", "[[б]\n[[в]]", "[ [б]]", "[[б [[в]] г]]", "]]б[[")
