@@ -1,7 +1,7 @@
 // The pages of letters and prefixes, which lead from the front page to each word.
 import markup
 import unicode
-import ./address { Address, Section }
+import ./address { Address, Area }
 import ./alphabet { Alphabet }
 import ./index { Entry }
 import ./pages { Layout, Page, Series }
@@ -81,14 +81,14 @@ type Writer {
 }
 
 // Returns the rows for this prefix, having made the pages of all the longer ones.
-fn Writer.rows(edit self, node: Node, prefix: [Char], section: Section) -> List<Html> {
+fn Writer.rows(edit self, node: Node, prefix: [Char], area: Area) -> List<Html> {
   claim before Layout.paginate(layout, _, _) { layout == old @layout }
   claim @layout == old @layout
 
   var rows = node.words.map(word => @word_rows[spell(word.letters)])
   for letter, branch in node.branches {
     longer = prefix + [letter]
-    rows.push(pages.key(@add_pages(branch, longer).link_from(section), capitalized(longer)))
+    rows.push(pages.key(@add_pages(branch, longer).link_from(area), capitalized(longer)))
   }
 
   rows
@@ -112,7 +112,7 @@ fn Writer.add_pages(edit self, node: Node, take prefix: List<Char>) -> Address {
 }
 
 fn series(number: Size, prefix: [Char]) -> Series {
-  Series { address: Address { section: :find, series: number }, title: capitalized(prefix) }
+  Series { address: Address { area: :find, series: number }, title: capitalized(prefix) }
 }
 
 // A letter stays small if its capital is another letter's, or i and ı would both have the key I.

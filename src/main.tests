@@ -206,8 +206,8 @@ test "a book that's marked for teachers later leaves no page behind" with scenar
     write_file("out/books/.DS_Store", "")
     write_file("in/books.csv", books_csv.replace("students", "teachers"))
     expect run_command("in out").stdout.starts_with("out: 0 books for students on 1 page ")
-    for section in ["books", "words", "find", "shelves"] {
-      expect read_file("out/{section}/0/0-1.html") is none
+    for area in ["books", "words", "find", "shelves"] {
+      expect read_file("out/{area}/0/0-1.html") is none
     }
   })
 }

@@ -72,7 +72,7 @@ fn pack(rows: [Html], room: Int) -> List<List<Html>> {
 }
 
 fn Layout.render(self, series: Series, rows: [Html], footer: Html) -> Html {
-  home = address.front.link_from(series.address.section)
+  home = address.front.link_from(series.address.area)
   home_link: Html = if series.address == address.front {
     ""
   } else {
@@ -90,14 +90,10 @@ fn Layout.render(self, series: Series, rows: [Html], footer: Html) -> Html {
 fn pager(at: Address, page: Int, page_count: Int) -> Html {
   if page_count == 1 { return "" }
 
-  previous: Html = if page > 1 {
-    key(at.link_from(at.section, page - 1), labels.previous)
-  } else {
-    ""
-  }
+  previous: Html = if page > 1 { key(at.link_from(at.area, page - 1), labels.previous) } else { "" }
 
   next: Html = if page < page_count {
-    key(at.link_from(at.section, page + 1), labels.next)
+    key(at.link_from(at.area, page + 1), labels.next)
   } else {
     ""
   }

@@ -1,4 +1,4 @@
-const book = Series { address: Address { section: :books, series: 7 }, title: "Нар & <сар>" }
+const book = Series { address: Address { area: :books, series: 7 }, title: "Нар & <сар>" }
 
 fn row_of(size: Int) -> Html { "<p>{"x".repeat(size)}</p>" }
 

@@ -1,7 +1,7 @@
 // The pages on which a book is read.
 import markup
 import unicode
-import ./address { Address, Section }
+import ./address { Address, Area }
 import ./catalog { Card }
 import ./edition { Book }
 import ./labels
@@ -16,11 +16,11 @@ pub Place is Ordered
 data Block { start: Place, page: Int }
 
 // Says which page each place in a book is on.
-pub type Contents { address: Address, blocks: List<Block> }
+pub type PageMap { address: Address, blocks: List<Block> }
 
-pub fn address_of(book_number: Size) -> Address { Address { section: :books, series: book_number } }
+pub fn address_of(book_number: Size) -> Address { Address { area: :books, series: book_number } }
 
-pub fn lay_out(layout: Layout, book_number: Size, book: Book) -> (List<Page>, Contents) {
+pub fn lay_out(layout: Layout, book_number: Size, book: Book) -> (List<Page>, PageMap) {
   series = Series { address: address_of(book_number), title: book.card.title }
   room = layout.room(series) - pages.size_of(block_row(Size.largest(), ""))
 
@@ -44,10 +44,10 @@ pub fn lay_out(layout: Layout, book_number: Size, book: Book) -> (List<Page>, Co
 
   // The row of details comes before the first block.
   blocks = List.filled_by(starts.size, at => Block { start: starts[at], page: page_of_row[at + 1] })
-  (laid_out, Contents { address: series.address, blocks })
+  (laid_out, PageMap { address: series.address, blocks })
 }
 
-pub fn Contents.link_from(self, source: Section, place: Place) -> Text {
+pub fn PageMap.link_from(self, source: Area, place: Place) -> Text {
   number = @blocks.partition_point(block => block.start <= place) - 1
   "{@address.link_from(source, @blocks[number].page)}#p{number}"
 }

@@ -34,13 +34,13 @@ test "every piece fits once it's escaped, and only a word that can't is refused"
 test "a link to a place leads to the block that has it" {
   long = "{"ном ".repeat(400)}төгсгөл"
   layout = Layout { readers: :students, max_bytes: 2000 }
-  (laid_out, contents) = lay_out(layout, 3, fixtures.book("Ном", "эхлэл\n{long}"))
+  (laid_out, page_map) = lay_out(layout, 3, fixtures.book("Ном", "эхлэл\n{long}"))
 
-  expect contents.link_from(:words, Place { paragraph: 0, offset: 0 })
+  expect page_map.link_from(:words, Place { paragraph: 0, offset: 0 })
     == "../../books/3/3-1.html#p0"
   expect laid_out[0].html.text()
     .contains("<small>Түүх · 5-р анги</small></p>\n<p id='p0'>эхлэл</p>")
-  expect contents.link_from(:words, Place { paragraph: 1, offset: long.size - 14 })
+  expect page_map.link_from(:words, Place { paragraph: 1, offset: long.size - 14 })
     == "../../books/3/3-4.html#p3"
   expect laid_out[3].html.text().contains("<p id='p3'>ном ")
   expect laid_out[3].html.text().contains("төгсгөл</p>")

@@ -6,11 +6,11 @@ import ./excerpt
 import ./index { Entry, Match }
 import ./labels
 import ./pages { Layout, Page, Series }
-import ./reading { Contents, Place }
+import ./reading { PageMap, Place }
 import ./words { Span }
 
 // What's needed to quote a book and link to it.
-pub data Source { card: Card, paragraphs: List<Str>, contents: Contents }
+pub data Source { card: Card, paragraphs: List<Str>, page_map: PageMap }
 
 // Whether each match points at a whole word of its own book, which is one of the entry's forms.
 spec fn can_quote(entry: Entry, sources: [Source]) -> Bool {
@@ -67,7 +67,7 @@ pub fn build<E>(
 }
 
 fn series(number: Size, title: Str) -> Series {
-  Series { address: Address { section: :words, series: number }, title }
+  Series { address: Address { area: :words, series: number }, title }
 }
 
 fn match_rows(entry: Entry, sources: [Source]) -> List<Html> {
@@ -83,7 +83,7 @@ fn match_rows(entry: Entry, sources: [Source]) -> List<Html> {
 fn match_row(rank: Int, found: Match, sources: [Source]) -> Html {
   source = sources[found.book]
   place = Place { paragraph: found.quoted.paragraph, offset: found.quoted.span.start }
-  link = source.contents.link_from(:words, place)
+  link = source.page_map.link_from(:words, place)
   facts = "{labels.grades(source.card.grades)} · {labels.times(found.count)}"
   quoted = quotation(source.paragraphs[place.paragraph], found.quoted.span)
   "<p>{rank}. <a href='{link}'>{source.card.title}</a> <small>{facts}</small><br>{quoted}</p>\n"

@@ -8,8 +8,8 @@ fn built(books: [Book]) -> (List<Text>, List<Page>) {
   entries = index.build(books, Forms.parse("kind,form,base"), Alphabet.parse("н у"))
   var sources = List<Source>(), saved = List<Page>()
   for number, book in books {
-    (_, contents) = reading.lay_out(layout, number, book)
-    sources.push(Source { card: book.card, paragraphs: book.paragraphs(), contents })
+    (_, page_map) = reading.lay_out(layout, number, book)
+    sources.push(Source { card: book.card, paragraphs: book.paragraphs(), page_map })
   }
 
   links = build(layout, entries, sources, more => saved.extend(more))

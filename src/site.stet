@@ -37,8 +37,8 @@ pub fn build<E>(
   finder = lookup.build(layout, entries, links, letters)
   save(finder.pages)
 
-  front_rows =
-    section(labels.by_word, finder.front_rows) + build_shelves(layout, visible.books, letters, save)
+  front_rows = with_heading(labels.by_word, finder.front_rows)
+    + build_shelves(layout, visible.books, letters, save)
   save(layout.paginate(Series { address: address.front, title: labels.library }, front_rows))
 }
 
@@ -51,9 +51,9 @@ fn build_books<E>(layout: Layout, books: [Book], save: fn([Page]) fails E) -> Li
 
   var sources = List<Source>()
   for number, book in books {
-    (book_pages, contents) = reading.lay_out(layout, number, book)
+    (book_pages, page_map) = reading.lay_out(layout, number, book)
     save(book_pages)
-    sources.push(Source { card: book.card, paragraphs: book.paragraphs(), contents })
+    sources.push(Source { card: book.card, paragraphs: book.paragraphs(), page_map })
   }
 
   sources
@@ -74,11 +74,11 @@ fn build_shelves<E>(
     save(layout.paginate(series, shelf.rows(cards)))
   }
 
-  section(labels.by_subject, shelf_keys(subjects, 0))
-    + section(labels.by_grade, shelf_keys(grades, subjects.size))
+  with_heading(labels.by_subject, shelf_keys(subjects, 0))
+    + with_heading(labels.by_grade, shelf_keys(grades, subjects.size))
 }
 
-fn shelf_address(number: Size) -> Address { Address { section: :shelves, series: number } }
+fn shelf_address(number: Size) -> Address { Address { area: :shelves, series: number } }
 
 fn shelf_keys(listed: [Shelf], first_number: Size) -> List<Html> {
   List.filled_by(
@@ -87,7 +87,7 @@ fn shelf_keys(listed: [Shelf], first_number: Size) -> List<Html> {
   )
 }
 
-fn section(title: Str, rows: [Html]) -> List<Html> {
+fn with_heading(title: Str, rows: [Html]) -> List<Html> {
   heading: Html = "<h2>{title}</h2>\n"
   [heading] + rows
 }

@@ -42,12 +42,12 @@ fn between(text: Str, opening: Str, closing: Str) -> List<Str> {
 
 data Link { target: Text, label: Text }
 
-fn links_to(section: Str, page: Str) -> List<Link> {
+fn links_to(area: Str, page: Str) -> List<Link> {
   var links = List<Link>()
   for link in between(page, "href='", "</a>") {
     (href, some(label)) = link.cut_text("'>") else panic("a link has a label")
     target = href.trim_prefix("../../")
-    if target.starts_with(section) { links.push(Link { target, label }) }
+    if target.starts_with(area) { links.push(Link { target, label }) }
   }
 
   links
