@@ -1,7 +1,9 @@
 // What one audience may see of the library. Pages are made from an Edition alone, so teachers'
 // material can't even affect the students' word groups, ranks or page numbers.
+import unicode
 import ./audience { Audience, Passage }
 import ./catalog { Card }
+import ./mistake { Mistake }
 
 pub data Book { card: Card, passages: List<Passage> }
 
@@ -41,28 +43,89 @@ fn without_marked_passages(book: Book) -> Book {
 
 const line_breaks = ascii_set("\n\r\u{b}\u{c}")
 
+pub table Level | prefix: Str {
+  chapter       | "# "
+  lesson        | "## "
+}
+
+// A heading has a level, and its text is without the # signs.
+pub data Paragraph { text: Str, level: Level? = none }
+
+pub fn Paragraph.is_heading(self) -> Bool { @level is not none }
+
+// Whether the paragraph is all of the line, but for a heading's prefix and the spaces at its ends.
+spec fn Paragraph.keeps(self, line: Str) -> Bool {
+  level = @level else return @text == line.trim()
+  line.strip_prefix(level.prefix) is some(rest) and @text == unicode.trim(rest)
+}
+
 // Each line is a paragraph. None spans a mark, or the text on either side of a teachers' passage
 // would join into words and excerpts that aren't in the book.
-pub fn Book.paragraphs(self) -> List<Str> {
+pub fn Book.paragraphs(self) -> List<Paragraph> {
   claim every paragraph in result {
-    any passage in @passages { passage.text.contains(paragraph) }
+    any passage in @passages { passage.text.contains(paragraph.text) }
   }
 
-  claim every paragraph in result { not paragraph.has('\n') and not paragraph.has('\r') }
+  claim every paragraph in result {
+    not paragraph.text.has('\n') and not paragraph.text.has('\r')
+  }
 
-  // Only blank lines, and the spaces at the ends of lines, are left out.
+  // Only blank lines, headings' prefixes, and the spaces at the ends of lines, are left out.
   claim every passage in @passages {
-    every line in lines(passage.text) { line.is_blank() or result.has(line.trim()) }
+    every line in lines(passage.text) {
+      line.is_blank() or any paragraph in result { paragraph.keeps(line) }
+    }
   }
 
-  var found = List<Str>()
-  for passage in @passages {
-    for line in lines(passage.text) {
-      if not line.is_blank() { found.push(line.trim()) }
+  var found = List<Paragraph>()
+  for at, passage in @passages {
+    for number, line in lines(passage.text) {
+      if not line.is_blank() {
+        found.push(parse_line(line, starts_line(@passages, at, number)))
+      }
     }
   }
 
   found
+}
+
+pub fn check_headings(passages: [Passage]) {
+  for at, passage in passages {
+    var offset = 0
+    for number, line in lines(passage.text) {
+      paragraph = parse_line(line, starts_line(passages, at, number))
+      if paragraph.is_heading() and paragraph.text.is_blank() {
+        earlier_lines = passages[..at].sum(earlier => earlier.text.count("\n"))
+        fail Mistake {
+          line: 1 + earlier_lines + passage.text[..offset].count("\n"),
+          message: "this heading is empty",
+        }
+      }
+
+      offset += line.size + 1
+    }
+  }
+}
+
+// Whether a passage's line starts a line of the file, with at most an opening [[ before it.
+fn starts_line(passages: [Passage], at: Size, number: Size) -> Bool {
+  if number > 0 or at == 0 { return true }
+  if passages[at].audience is :students { return false }
+
+  // An empty passage is at the top of the file, or else between a ]] and a [[.
+  last_byte = passages[at - 1].text.bytes.last() else return at == 1
+  line_breaks.has(last_byte)
+}
+
+fn parse_line(line: Str, can_be_heading: Bool) -> Paragraph {
+  if can_be_heading {
+    for level in Level.all {
+      name = line.strip_prefix(level.prefix) else continue
+      return Paragraph { text: unicode.trim(name), level }
+    }
+  }
+
+  Paragraph { text: line.trim() }
 }
 
 // This is `split_in` as a loop, since proofs can't see enough of what that returns.

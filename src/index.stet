@@ -45,15 +45,15 @@ spec fn cover_text(entries: [Entry], number: Int, text: Str) -> Bool {
 
 pub spec fn cover_book(entries: [Entry], number: Int, book: Book) -> Bool {
   book.paragraphs() returns _
-    and every text in book.paragraphs() { cover_text(entries, number, text) }
+    and every paragraph in book.paragraphs() { cover_text(entries, number, paragraph.text) }
 }
 
 // Whether what's quoted is a whole word of the book, and one of these forms.
 spec fn Match.quotes(self, forms: [Text], books: [Book]) -> Bool {
   books.get(@book) is some(book)
     and book.paragraphs() returns _
-    and book.paragraphs().get(@quoted.paragraph) is some(text)
-    and words.has_form_at(text, @quoted.span, forms)
+    and book.paragraphs().get(@quoted.paragraph) is some(paragraph)
+    and words.has_form_at(paragraph.text, @quoted.span, forms)
 }
 
 pub spec fn quote_own_forms(entries: [Entry], books: [Book]) -> Bool {
@@ -130,7 +130,7 @@ fn distinct_words(books: [Book]) -> List<Text> {
       }
     }
 
-    for text in book.paragraphs() { add_words(edit found, text) }
+    for paragraph in book.paragraphs() { add_words(edit found, paragraph.text) }
   }
 
   found.keys()
@@ -202,7 +202,7 @@ fn add_matches(
   claim grew_into(old entries, entries) and quote_own_forms(entries, books)
   claim cover_book(entries, number, books[number])
 
-  paragraphs = books[number].paragraphs()
+  paragraphs = books[number].paragraphs().map(paragraph => paragraph.text)
   var word_count = 0
   for paragraph, text in paragraphs {
     invariant grew_into(old entries, entries) and quote_own_forms(entries, books)

@@ -43,5 +43,7 @@ fn parse_text(text: Str) -> List<Passage> {
     fail Mistake { line: 1, message: "this isn't plain text: save it as UTF-8" }
   }
 
-  audience.passages(text)
+  passages = audience.passages(text)
+  edition.check_headings(passages)
+  passages
 }

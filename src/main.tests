@@ -104,6 +104,8 @@ test "a text that can't be used is reported, and nothing is built" with scenario
     write_file("in/a.txt", "[\0[\0a\0]\0]\0")
     expect run_command("in out")
       == refusal("in/a.txt, line 1: this isn't plain text: save it as UTF-8")
+    write_file("in/a.txt", "# Тоо\nНэг хоёр.\n## [[Хариу]]\nГурав.\n")
+    expect run_command("in out") == refusal("in/a.txt, line 3: this heading is empty")
     write_file("in/a.txt", [0xed, 0xee, 0xec])
     expect run_command("in out") == refusal("\"in/a.txt\": it isn't UTF-8 text")
     remove_file("in/a.txt")

@@ -3,7 +3,7 @@ import markup
 import unicode
 import ./address { Address, Area }
 import ./catalog { Card }
-import ./edition { Book }
+import ./edition { Book, Level }
 import ./labels
 import ./pages { Layout, Page, Series, TooLarge }
 import ./words
@@ -25,15 +25,22 @@ pub fn lay_out(layout: Layout, book_number: Size, book: Book) -> (List<Page>, Pa
   room = layout.room(series) - pages.size_of(block_row(Size.largest(), ""))
 
   var rows: List<Html> = ["<p>{details(book.card)}</p>\n"], starts = List<Place>()
-  for paragraph, text in book.paragraphs() {
-    pieces = cut_to_fit(text, room) catch e {
+  for number, paragraph in book.paragraphs() {
+    // A heading is never cut, so `paginate` refuses one that's too long.
+    if paragraph.level is some(level) {
+      rows.push(heading_row(starts.size, level, paragraph.text))
+      starts.push(Place { paragraph: number, offset: 0 })
+      continue
+    }
+
+    pieces = cut_to_fit(paragraph.text, room) catch e {
       fail TooLarge { title: series.title, bytes: layout.max_bytes - room + e.bytes }
     }
 
     var offset = 0
     for piece in pieces {
       rows.push(block_row(starts.size, piece))
-      starts.push(Place { paragraph, offset })
+      starts.push(Place { paragraph: number, offset })
       offset += piece.size
     }
   }
@@ -58,6 +65,13 @@ pub fn details(card: Card) -> Html {
 }
 
 fn block_row(number: Int, text: Str) -> Html { "<p id='p{number}'>{text}</p>\n" }
+
+fn heading_row(number: Int, level: Level, text: Str) -> Html {
+  match level {
+    :chapter => "<h2 id='p{number}'>{text}</h2>\n"
+    :lesson => "<h3 id='p{number}'>{text}</h3>\n"
+  }
+}
 
 // A word, or one character between words, needs this much room.
 data NoRoom { bytes: Size }

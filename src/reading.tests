@@ -74,3 +74,14 @@ test "a book's pages have its words whole, whatever is between them and whatever
   blocks = blocks_of("Ном", text, 650 + Int(spare)) catch pages.TooLarge(_) { return }
   expect blocks.flat_map(words.list) == words.list(text)
 }
+
+test "a heading is shown as one, without its # signs" {
+  layout = Layout { readers: :students, max_bytes: 2000 }
+  (laid_out, _) = lay_out(layout, 0, fixtures.book("Ном", "# Ус & <гал>\n## Бороо\n#5"))
+  expect laid_out[0].html.text()
+    .contains("<h2 id='p0'>Ус &amp; &lt;гал&gt;</h2>\n<h3 id='p1'>Бороо</h3>\n<p id='p2'>#5</p>")
+}
+
+test "a heading that's too long for a page is reported, and not cut" {
+  expect blocks_of("Ном", "# {"ус ".repeat(400)}", 2000) fails pages.TooLarge { .. }
+}

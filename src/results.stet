@@ -2,6 +2,7 @@
 import markup
 import ./address { Address }
 import ./catalog { Card }
+import ./edition { Paragraph }
 import ./excerpt
 import ./index { Entry, Match }
 import ./labels
@@ -10,14 +11,14 @@ import ./reading { PageMap, Place }
 import ./words { Span }
 
 // What's needed to quote a book and link to it.
-pub data Source { card: Card, paragraphs: List<Str>, page_map: PageMap }
+pub data Source { card: Card, paragraphs: List<Paragraph>, page_map: PageMap }
 
 // Whether each match points at a whole word of its own book, which is one of the entry's forms.
 spec fn can_quote(entry: Entry, sources: [Source]) -> Bool {
   every found in entry.matches {
     sources.get(found.book) is some(source)
-      and source.paragraphs.get(found.quoted.paragraph) is some(text)
-      and words.has_form_at(text, found.quoted.span, entry.forms)
+      and source.paragraphs.get(found.quoted.paragraph) is some(paragraph)
+      and words.has_form_at(paragraph.text, found.quoted.span, entry.forms)
   }
 }
 
@@ -85,7 +86,7 @@ fn match_row(rank: Int, found: Match, sources: [Source]) -> Html {
   place = Place { paragraph: found.quoted.paragraph, offset: found.quoted.span.start }
   link = source.page_map.link_from(:words, place)
   facts = "{labels.grades(source.card.grades)} · {labels.times(found.count)}"
-  quoted = quotation(source.paragraphs[place.paragraph], found.quoted.span)
+  quoted = quotation(source.paragraphs[place.paragraph].text, found.quoted.span)
   "<p>{rank}. <a href='{link}'>{source.card.title}</a> <small>{facts}</small><br>{quoted}</p>\n"
 }
 

@@ -2,9 +2,10 @@
 part of index
 
 spec fn has_word(book: Book, word: Str) -> Bool {
-  book.paragraphs() returns _ and any text in book.paragraphs() {
+  book.paragraphs() returns _ and any paragraph in book.paragraphs() {
     any span: Span {
-      words.is_whole_word(text, span) and text.slice(span.start, span.end) == word
+      words.is_whole_word(paragraph.text, span)
+        and paragraph.text.slice(span.start, span.end) == word
     }
   }
 }
