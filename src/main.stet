@@ -6,6 +6,7 @@ import system
 import ./audience { Audience }
 import ./edition { Edition }
 import ./library { BadFile, Library }
+import ./outline
 import ./output { Refusal }
 import ./pages { Layout, TooLarge }
 import ./site
@@ -16,13 +17,17 @@ type ByteLimit = Int where 1 <= it <= Size.largest()
 // with books.csv, alphabet.txt, forms.csv and the texts. The students' pages go in the folder OUT.
 data Options {
   library: cli.File,
-  out: cli.File,
+  out: cli.File?,
   max_bytes: ByteLimit = 16_000,  // the size that no page may exceed
   teachers: cli.File?,  // also build the teachers' pages, which have everything, in this folder
+  outline: Audience?,  // build nothing, and print this edition's books, chapters and lessons
 }
+  where out is not none or outline is not none, "give either OUT or --outline",
+    outline is none or (out is none and teachers is none),
+    "--outline can't go with OUT or --teachers"
 
 Options is cli.Cli {
-  library as "LIBRARY", out as "OUT", teachers as "--teachers FOLDER"
+  library as "LIBRARY", out as "OUT", teachers as "--teachers FOLDER", outline as "--outline"
 }
 
 fn run(options: Options) {
@@ -32,26 +37,36 @@ fn run(options: Options) {
   // The teachers' edition only goes to the folder that was named for it.
   claim before publish(_, readers, folder, _) {
     match readers {
-      :students => folder == options.out.path()
+      :students => options.out is some(named) and folder == named.path()
       :teachers => options.teachers is some(named) and folder == named.path()
     }
   }
 
   claim never uses files except [files.read, publish]
 
-  output.check_replaceable(options.out.path(), :students)
+  // An outline writes no files.
+  claim if options.outline is not none { publish never called }
+
+  if options.outline is some(readers) { return print_outline(options.library.path(), readers) }
+
+  out = options.out else panic("Options has OUT unless it has --outline")
+  output.check_replaceable(out.path(), :students)
   if options.teachers is some(folder) {
-    check_apart(options.out.path(), folder.path())
+    check_apart(out.path(), folder.path())
     output.check_replaceable(folder.path(), :teachers)
   }
 
   source = library.read(options.library.path())
-  publish(source, :students, options.out.path(), options.max_bytes)
+  publish(source, :students, out.path(), options.max_bytes)
   if options.teachers is some(folder) {
     // Until the students' folder exists, a link to it or its name in another case looks separate.
-    check_apart(options.out.path(), folder.path())
+    check_apart(out.path(), folder.path())
     publish(source, :teachers, folder.path(), options.max_bytes)
   }
+}
+
+fn print_outline(folder: Path, readers: Audience) {
+  for line in outline.lines(Edition(library.read(folder).books, readers)) { Console.print(line) }
 }
 
 // Copying the students' folder to a card mustn't bring the teachers' pages along.

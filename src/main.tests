@@ -363,3 +363,146 @@ test "two builds at once act as if one ran after the other" with scenarios {
     check_concurrent("in out", "in out --max-bytes 2000", busy: ["busy"])
   })
 }
+
+fn with_textbooks(scene: fn()) {
+  with_library(() => {
+    write_file(
+      "in/alphabet.txt",
+      "а б в г д е ё ж з и й к л м н о ө п р с т у ү ф х ц ч ш щ ъ ы ь э ю я",
+    )
+    write_file("in/forms.csv", "kind,form,base\nending,ны,\nending,ыг,")
+    write_file(
+      "in/books.csv",
+      """
+        file,title,author,subjects,grades,audience
+        tale.txt,Үлгэр,,Байгаль,5,students
+        nature.txt,Байгаль 5,,Байгаль,5,students
+        key.txt,Түлхүүр,,Байгаль,5,teachers
+        """,
+    )
+    write_file("in/tale.txt", "Тэмээ буга хоёр.\n")
+    write_file("in/key.txt", "# Хариу\nТийм.\n")
+    write_file(
+      "in/nature.txt",
+      """
+        Энэ номоор бид ус, агаар хоёрын тухай үзнэ.
+        # Ус
+        Далайн ус давстай.
+        ## Бороо
+        Нар усыг халаана. Усны уур үүл болно.
+        Үүлнээс ус дусна.
+        [[# Багшид
+        Туршилт хий.]]
+        Дэвтэртээ зур.
+        # Агаар
+        ## Дасгал [[арван минут]]
+        Агаарт ус бий юу?
+        """,
+    )
+    scene()
+  })
+}
+
+fn printed(lines: Str) -> CommandResult { CommandResult { stdout: "{lines}\n" } }
+
+fn all_files() -> Map<Text, List<u8>> { main_host().edit_disk((edit disk) => disk.files) }
+
+test "an outline lists an edition's books and sections, and writes nothing" with scenarios {
+  with_textbooks(() => {
+    files = all_files()
+    expect run_command("in --outline students") == printed("""
+      Байгаль 5
+        Эхлэл (8)
+        Ус (4)
+          Бороо (13)
+        Агаар (1)
+          Дасгал (5)
+      Үлгэр
+      """)
+    expect run_command("in --outline teachers") == printed("""
+      Байгаль 5
+        Эхлэл (8)
+        Ус (4)
+          Бороо (11)
+        Багшид (5)
+        Агаар (1)
+          Дасгал (7)
+      Түлхүүр
+        Хариу (2)
+      Үлгэр
+      """)
+    expect all_files() == files
+  })
+}
+
+test "an outline shows which lines were taken as headings" with scenarios {
+  with_textbooks(() => {
+    write_file(
+      "in/books.csv",
+      """
+        file,title,author,subjects,grades,audience
+        a.txt,Алгебр,,Байгаль,5,students
+        b.txt,Бодлого,,Байгаль,5,students
+        """,
+    )
+    write_file(
+      "in/a.txt",
+      "\r\n## Оршил\r\n#5 бодлого\r\n### гурав\r\n # тайлбар\r\n#   1. Тоо <ба> & үсэг  \r\n"
+        + "[[нууц]]# үгүй\r\nбас [[# үгүй]]\r\n## 2\r\n## 2",
+    )
+    write_file("in/b.txt", "Нэг хоёр.\n[[\n# Хариу\nгурав\n]]\nДөрөв.\n")
+    for (readers, count, marked) in [
+      ("students", 5, ""),
+      ("teachers", 7, "\n  Эхлэл (2)\n  Хариу (3)"),
+    ] {
+      expect run_command("in --outline {readers}") == printed("""
+        Алгебр
+            Оршил (4)
+          1. Тоо <ба> & үсэг ({count})
+            2 (0)
+            2 (0)
+        Бодлого{marked}
+        """)
+    }
+  })
+}
+
+test "an outline refuses a bad library as a build does" with scenarios {
+  with_textbooks(() => {
+    write_file("in/key.txt", "Тийм.\n# ")
+    expect run_command(each("in out", "in --outline students"))
+      == refusal("in/key.txt, line 2: this heading is empty")
+  })
+}
+
+test "a command line asks for pages or for an outline, and not both" with scenarios {
+  with_library(() => {
+    result = run_command(
+      each(
+        "in",
+        "in --teachers staff",
+        "in out --outline students",
+        "in --outline teachers --teachers staff",
+        "in --outline parents",
+      )
+    )
+    expect result.exit_code == 2 and result.stdout == "" and result.stderr.contains("--outline")
+  })
+}
+
+test "a library without headings has pages of the sizes that it always had" with scenarios {
+  with_textbooks(() => {
+    write_file(
+      "in/books.csv",
+      """
+        file,title,author,subjects,grades,audience
+        a.txt,Алгебр,,Байгаль,5,students
+        """,
+    )
+    write_file("in/a.txt", "#5 бодлого\n # тайлбар\n### гурав\nУс [[# нууц]] буцална.\n")
+    expect run_command("in out --teachers staff") == printed("""
+      out: 1 book for students on 9 pages (6,123 bytes, largest 1,336)
+      staff: 1 book for teachers on 10 pages (7,258 bytes, largest 1,535)
+      """)
+  })
+}

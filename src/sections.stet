@@ -1,0 +1,38 @@
+// Divides a book at its headings.
+import ./edition { Level, Paragraph }
+import ./labels
+
+// The paragraphs from `start` up to `end`.
+pub data Section {
+  name: Str,
+  level: Level?,  // none for the text before the first heading
+  chapter: Str?,  // the one that a lesson belongs to
+  start: Size,
+  end: Size,
+}
+
+pub fn Section.is_lesson(self) -> Bool { @level == :lesson }
+
+// A book without headings has no sections.
+pub fn divide(paragraphs: [Paragraph]) -> List<Section> {
+  var found = List<Section>(), last_chapter: Str? = none
+  if not paragraphs.any(paragraph => paragraph.is_heading()) { return found }
+
+  for at, paragraph in paragraphs {
+    if at > 0 and not paragraph.is_heading() {
+      found[found.size - 1].end = at + 1
+      continue
+    }
+
+    if paragraph.level == :chapter { last_chapter = paragraph.text }
+    found.push(Section {
+      name: if paragraph.is_heading() { paragraph.text } else { labels.opening },
+      level: paragraph.level,
+      chapter: if paragraph.level == :lesson { last_chapter } else { none },
+      start: at,
+      end: at + 1,
+    })
+  }
+
+  found
+}
