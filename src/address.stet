@@ -7,6 +7,7 @@ pub data Address { area: Area, series: Size }
 pub table Area | series_per_folder: Int {
   front        | 1
   shelves      | 100
+  contents     | 100
   books        | 1
   find         | 100
   words        | 100

@@ -58,13 +58,20 @@ pub table Grade | number: Size {
 
 pub data Word { stem: (Letter, Letter?, Letter?), suffix: Suffix, typing: Typing }
 
-pub data Token { word: Word, is_marked: Bool, gap: Gap }
+pub table Heading | text: Str {
+  chapter         | "# "
+  lesson          | "## "
+}
+
+// A token with a heading starts a new line, if its draft has headings.
+pub data Token { heading: Heading?, word: Word, is_marked: Bool, gap: Gap }
 
 pub data Draft {
   readers: Audience,
   title: Word,
   subjects: (Subject, Subject),
   grades: (Grade, Grade),
+  has_headings: Bool,
   tokens: List<Token>,
 }
 
@@ -95,10 +102,15 @@ fn Draft.card(self, number: Int) -> Card {
   }
 }
 
+fn Draft.prefix(self, token: Token) -> Str {
+  if @has_headings and token.heading is some(heading) { heading.text } else { "" }
+}
+
 fn Draft.text(self, secret: Str) -> Text {
   var text = ""
   for token in @tokens {
-    written = token.word.written()
+    if @prefix(token) != "" { text.add("\n") }
+    written = "{@prefix(token)}{token.word.written()}"
     text.add(if token.is_marked { "[[{written}{secret}]]" } else { written })
     text.add(token.gap.text)
   }
@@ -114,13 +126,37 @@ pub fn books_of(library: [Draft], secret: Str = "") -> List<Book> {
   })
 }
 
+// A paragraph as it should be shown, with the forms of its words.
+pub data Line { heading: Heading?, text: Text, forms: List<Text> }
+
 // What one audience should see of a draft. `written` has each of `forms` as it was typed.
 pub data Seen {
   card: Card,
   title_form: Text,
-  paragraphs: List<Text>,
+  paragraphs: List<Line>,
   forms: List<Text>,
   written: List<Text>,
+}
+
+fn Token.is_for(self, readers: Audience) -> Bool { not @is_marked or readers is :teachers }
+
+fn Draft.lines(self, readers: Audience) -> List<Line> {
+  blank = Line { heading: none, text: "", forms: [] }
+  var lines: List<Line> = [blank]
+  for token in @tokens {
+    if token.is_marked or @prefix(token) != "" { lines.push(blank) }
+    if token.is_for(readers) {
+      edit line = lines[lines.size - 1]
+      if @prefix(token) != "" { line.heading = token.heading }
+      line.text.add(token.word.written())
+      line.forms.push(token.word.form())
+    }
+
+    if token.is_marked or token.gap is :line { lines.push(blank) }
+    lines[lines.size - 1].text.add(token.gap.text)
+  }
+
+  lines.map(line => Line { ..line, text: line.text.trim() }).filter(line => line.text != "")
 }
 
 pub fn seen_by(readers: Audience, library: [Draft]) -> List<Seen> {
@@ -128,22 +164,11 @@ pub fn seen_by(readers: Audience, library: [Draft]) -> List<Seen> {
   for at, draft in library {
     if draft.readers is :teachers and readers is :students { continue }
 
-    var text = "", shown = List<Word>()
-    for token in draft.tokens {
-      if token.is_marked { text.add("\n") }
-      if not token.is_marked or readers is :teachers {
-        text.add(token.word.written())
-        shown.push(token.word)
-      }
-
-      if token.is_marked { text.add("\n") }
-      text.add(token.gap.text)
-    }
-
+    shown = draft.tokens.filter(token => token.is_for(readers)).map(token => token.word)
     books.push(Seen {
       card: draft.card(at),
       title_form: draft.title.form(),
-      paragraphs: text.lines().map(line => "{line.trim()}").filter(line => line != ""),
+      paragraphs: draft.lines(readers),
       forms: shown.map(word => word.form()),
       written: shown.map(word => word.written()),
     })
@@ -168,13 +193,16 @@ pub fn random_draft(
   readers: Audience,
   word_count: Size,
   gaps: [Gap],
+  has_headings: Bool,
 ) -> Draft {
   Draft {
     readers,
     title: random_word(edit rng),
     subjects: (pick(edit rng, Subject.all), pick(edit rng, Subject.all)),
     grades: (pick(edit rng, Grade.all), pick(edit rng, Grade.all)),
+    has_headings,
     tokens: List.filled_by(word_count, _ => Token {
+      heading: if has_headings and rng.below(12) == 0 { pick(edit rng, Heading.all) } else { none },
       word: random_word(edit rng),
       is_marked: rng.below(200) == 0,
       gap: pick(edit rng, gaps),

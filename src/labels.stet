@@ -6,6 +6,7 @@ pub const found = "Олдсон номууд"
 pub const by_word = "Үг хайх"
 pub const by_subject = "Хичээлээр"
 pub const by_grade = "Ангиар"
+pub const contents = "Гарчиг"
 pub const opening = "Эхлэл"
 pub const previous = "Өмнөх"
 pub const next = "Дараах"

@@ -506,3 +506,14 @@ test "a library without headings has pages of the sizes that it always had" with
       """)
   })
 }
+
+test "a shelf opens a book with headings on its contents, and its pages link back" with scenarios {
+  with_textbooks(() => {
+    expect run_command("in out").exit_code == 0
+    expect file_has("out/shelves/0/0-1.html", "href='../../contents/0/0-1.html'>Байгаль 5</a>")
+    expect linked_titles("out/shelves/0/0-1.html") == "Үлгэр"
+    expect linked_titles("out/contents/0/0-1.html") == "Эхлэл, Ус, Бороо, Агаар, Дасгал"
+    expect file_has("out/books/0/0-1.html", "href='../../contents/0/0-1.html'>Гарчиг</a>")
+    expect not file_has("out/books/1/1-1.html", "Гарчиг")
+  })
+}

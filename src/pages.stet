@@ -8,7 +8,8 @@ const head: Html = embed "head.html"
 
 pub data Layout { readers: Audience, max_bytes: Size }
 
-pub data Series { address: Address, title: Text }
+// If a series has `contents`, each of its pages links to them.
+pub data Series { address: Address, title: Text, contents: Address? = none }
 
 // Only `paginate` makes one, so every page that's saved has been measured.
 pub type Page { pub readonly path: Text, pub readonly html: Html, pub readonly row_count: Size }
@@ -73,10 +74,16 @@ fn pack(rows: [Html], room: Int) -> List<List<Html>> {
 
 fn Layout.render(self, series: Series, rows: [Html], footer: Html) -> Html {
   home = address.front.link_from(series.address.area)
+  contents_link: Html = if series.contents is some(contents) {
+    " · <a href='{contents.link_from(series.address.area)}'>{labels.contents}</a>"
+  } else {
+    ""
+  }
+
   home_link: Html = if series.address == address.front {
     ""
   } else {
-    "<p><a href='{home}'>{labels.library}</a></p>"
+    "<p><a href='{home}'>{labels.library}</a>{contents_link}</p>"
   }
 
   warning: Html = if @readers is :teachers { "<p><b>{labels.teachers_only}</b></p>" } else { "" }

@@ -6,6 +6,7 @@ import ./catalog { Card }
 import ./edition { Book, Level }
 import ./labels
 import ./pages { Layout, Page, Series, TooLarge }
+import ./sections
 import ./words
 
 // A place in a book: one of its paragraphs, and a byte offset in that.
@@ -20,12 +21,23 @@ pub type PageMap { address: Address, blocks: List<Block> }
 
 pub fn address_of(book_number: Size) -> Address { Address { area: :books, series: book_number } }
 
+pub fn contents_of(book_number: Size) -> Address {
+  Address { area: :contents, series: book_number }
+}
+
 pub fn lay_out(layout: Layout, book_number: Size, book: Book) -> (List<Page>, PageMap) {
-  series = Series { address: address_of(book_number), title: book.card.title }
+  paragraphs = book.paragraphs()
+  contents: Address? = if sections.has_headings(paragraphs) {
+    contents_of(book_number)
+  } else {
+    none
+  }
+
+  series = Series { address: address_of(book_number), title: book.card.title, contents }
   room = layout.room(series) - pages.size_of(block_row(Size.largest(), ""))
 
   var rows: List<Html> = ["<p>{details(book.card)}</p>\n"], starts = List<Place>()
-  for number, paragraph in book.paragraphs() {
+  for number, paragraph in paragraphs {
     // A heading is never cut, so `paginate` refuses one that's too long.
     if paragraph.level is some(level) {
       rows.push(heading_row(starts.size, level, paragraph.text))

@@ -9,7 +9,9 @@ fn built(books: [Book]) -> (List<Text>, List<Page>) {
   var sources = List<Source>(), saved = List<Page>()
   for number, book in books {
     (_, page_map) = reading.lay_out(layout, number, book)
-    sources.push(Source { card: book.card, paragraphs: book.paragraphs(), page_map })
+    paragraphs = book.paragraphs()
+    divided = sections.divide(paragraphs)
+    sources.push(Source { card: book.card, paragraphs, sections: divided, page_map })
   }
 
   links = build(layout, entries, sources, more => saved.extend(more))

@@ -13,10 +13,12 @@ pub data Section {
 
 pub fn Section.is_lesson(self) -> Bool { @level == :lesson }
 
+pub fn has_headings(paragraphs: [Paragraph]) -> Bool { paragraphs.any(each => each.is_heading()) }
+
 // A book without headings has no sections.
 pub fn divide(paragraphs: [Paragraph]) -> List<Section> {
   var found = List<Section>(), last_chapter: Str? = none
-  if not paragraphs.any(paragraph => paragraph.is_heading()) { return found }
+  if not has_headings(paragraphs) { return found }
 
   for at, paragraph in paragraphs {
     if at > 0 and not paragraph.is_heading() {

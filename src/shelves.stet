@@ -1,5 +1,6 @@
 // Shelves of books, by subject and by grade.
 import markup
+import ./address { Address }
 import ./alphabet { Alphabet }
 import ./catalog { Card }
 import ./labels
@@ -32,9 +33,12 @@ pub fn by_grade(cards: [Card]) -> List<Shelf> {
   lowest_first.map(entry => Shelf { name: labels.grades([entry.key]), books: entry.value })
 }
 
-pub fn Shelf.rows(self, cards: [Card]) -> List<Html> { @books.map(book => row(book, cards[book])) }
+// `opens_at` says where each card's link leads.
+pub fn Shelf.rows(self, cards: [Card], opens_at: [Address]) -> List<Html> {
+  @books.map(book => row(cards[book], opens_at[book]))
+}
 
-fn row(book: Size, card: Card) -> Html {
-  link = reading.address_of(book).link_from(:shelves)
+fn row(card: Card, target: Address) -> Html {
+  link = target.link_from(:shelves)
   "<p><a href='{link}'>{card.title}</a><br>{reading.details(card)}</p>\n"
 }

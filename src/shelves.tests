@@ -19,6 +19,7 @@ test "grades are in numeric order" {
 }
 
 test "a shelf links to each book's first page" {
-  expect Shelf { name: "Хими", books: [1] }.rows(cards())[0].text()
+  expect Shelf { name: "Хими", books: [1] }.rows(cards(), List.filled_by(2, reading.address_of))[0]
+      .text()
     == "<p><a href='../../books/1/1-1.html'>Ном</a><br><small>Бат · хими · 9, 10-р анги</small></p>\n"
 }

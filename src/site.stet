@@ -2,6 +2,7 @@
 import markup
 import ./address { Address }
 import ./alphabet { Alphabet }
+import ./contents
 import ./edition { Book, Edition }
 import ./forms { Forms }
 import ./index
@@ -10,6 +11,7 @@ import ./lookup
 import ./pages { Layout, Page, Series }
 import ./reading
 import ./results { Source }
+import ./sections
 import ./shelves { Shelf }
 
 spec fn cover_edition(entries: [index.Entry], visible: Edition) -> Bool {
@@ -37,8 +39,8 @@ pub fn build<E>(
   finder = lookup.build(layout, entries, links, letters)
   save(finder.pages)
 
-  front_rows = with_heading(labels.by_word, finder.front_rows)
-    + build_shelves(layout, visible.books, letters, save)
+  front_rows =
+    with_heading(labels.by_word, finder.front_rows) + build_shelves(layout, sources, letters, save)
   save(layout.paginate(Series { address: address.front, title: labels.library }, front_rows))
 }
 
@@ -53,7 +55,14 @@ fn build_books<E>(layout: Layout, books: [Book], save: fn([Page]) fails E) -> Li
   for number, book in books {
     (book_pages, page_map) = reading.lay_out(layout, number, book)
     save(book_pages)
-    sources.push(Source { card: book.card, paragraphs: book.paragraphs(), page_map })
+
+    paragraphs = book.paragraphs()
+    divided = sections.divide(paragraphs)
+    if not divided.is_empty() {
+      save(contents.lay_out(layout, number, book.card.title, divided, page_map))
+    }
+
+    sources.push(Source { card: book.card, paragraphs, sections: divided, page_map })
   }
 
   sources
@@ -62,16 +71,24 @@ fn build_books<E>(layout: Layout, books: [Book], save: fn([Page]) fails E) -> Li
 // Returns the front page's links to the shelves.
 fn build_shelves<E>(
   layout: Layout,
-  books: [Book],
+  sources: [Source],
   letters: Alphabet,
   save: fn([Page]) fails E,
 ) -> List<Html> {
-  cards = books.map(book => book.card)
+  cards = sources.map(source => source.card)
+  opens_at = List.filled_by(sources.size, number => {
+    if sources[number].sections.is_empty() {
+      reading.address_of(number)
+    } else {
+      reading.contents_of(number)
+    }
+  })
+
   subjects = shelves.by_subject(cards, letters)
   grades = shelves.by_grade(cards)
   for number, shelf in subjects + grades {
     series = Series { address: shelf_address(number), title: shelf.name }
-    save(layout.paginate(series, shelf.rows(cards)))
+    save(layout.paginate(series, shelf.rows(cards, opens_at)))
   }
 
   with_heading(labels.by_subject, shelf_keys(subjects, 0))

@@ -4,7 +4,7 @@ import html
 import random
 import unicode
 import ./audience { Audience }
-import ./drafts { Draft, Gap, Seen, alphabet_text, books_of, random_draft, rules, seen_by }
+import ./drafts { Draft, Gap, Line, Seen, alphabet_text, books_of, random_draft, rules, seen_by }
 import ./fixtures
 import ./model
 
@@ -86,6 +86,32 @@ fn Site.results(self, target: Str) -> Text {
   between(@files[path], "<h2 id='{id}'>", "<h2")[0]
 }
 
+// The text of the heading or the paragraph that a link leads to.
+fn Site.block(self, target: Str) -> Text {
+  (path, some(id)) = target.cut('#') else panic("the link is to a place in a book")
+  html.unescape(between(@files[path], " id='{id}'>", "</")[0])
+}
+
+// The book's text, from where the link leads to its end.
+fn Site.book_text(self, target: Str) -> Text {
+  (path, anchor) = target.cut('#')
+  rows = @read(path)
+  start = if anchor is some(id) { rows.cut_text(" id='{id}'>").0.size } else { 0 }
+  html.unescape(between(rows[start..], "'>", "</").join(""))
+}
+
+fn joined(lines: [Line]) -> Text { lines.map(line => line.text).join("") }
+
+// The position of each section's first paragraph.
+fn section_starts(lines: [Line]) -> List<Int> {
+  if lines.all(line => line.heading is none) { return [] }
+  List.filled_by(lines.size, at => at).filter(at => at == 0 or lines[at].heading is not none)
+}
+
+fn section_name(first: Line) -> Text {
+  if first.heading is none { "Эхлэл" } else { first.text }
+}
+
 fn Site.check_word(self, word: Link, expected: Expected) {
   headword = rules.headword(word.label, expected.vocabulary)
   ranked = model.ranking(expected.grouped, headword)
@@ -102,11 +128,10 @@ fn Site.check_word(self, word: Link, expected: Expected) {
     book = expected.books[ranked[at]]
     position = book.written.find(bold) else panic("{bold} isn't a whole word of the book")
     expect expected.grouped[ranked[at]].text[position] == headword
-    expect book.paragraphs.any(paragraph => paragraph.contains(quoted))
+    expect book.paragraphs.any(paragraph => paragraph.text.contains(quoted))
 
-    (path, some(id)) = links[at].target.cut('#') else panic("a match links to its paragraph")
-    expect between(@files[path], "<h1>", "</h1>")[0] == links[at].label
-    expect between(@files[path], "<p id='{id}'>", "</p>")[0].contains(bold)
+    expect between(@files[links[at].target.cut('#').0], "<h1>", "</h1>")[0] == links[at].label
+    expect @block(links[at].target).contains(bold)
   }
 }
 
@@ -122,15 +147,36 @@ fn Site.check_shelves(self, books: [Seen]) {
   expect shelf_links.map(shelf => unicode.lower(shelf.label)) == shelf_names(books)
   for shelf in shelf_links {
     shelved = books.filter(book => shelf_names([book]).has(unicode.lower(shelf.label)))
-    links = links_to("books/", @read(shelf.target))
+    links = links_to("", @read(shelf.target))
     expect links.map(link => link.label) == shelved.map(book => book.card.title)
-    expect links.map(link => @book_text(link.target))
-      == shelved.map(book => book.paragraphs.join(""))
+    for at, link in links { @check_book(link.target, shelved[at].paragraphs) }
   }
 }
 
-fn Site.book_text(self, path: Str) -> Text {
-  html.unescape(between(@read(path), "'>", "</p>").join(""))
+// `path` is where a shelf leads.
+fn Site.check_book(self, path: Str, lines: [Line]) {
+  starts = section_starts(lines)
+  if starts.is_empty() {
+    expect @book_text(path) == joined(lines)
+    return
+  }
+
+  rows = between(@read(path), "<p", "</p>")
+  expect rows.size == starts.size
+  for at, start in starts {
+    [link] = links_to("books/", rows[at]) else panic("a row of the contents has one link")
+    expect html.unescape(link.label) == section_name(lines[start])
+    expect rows[at].contains("margin-left") == (lines[start].heading == :lesson)
+    expect lines[start].text.starts_with(@block(link.target))
+    expect @book_text(link.target) == joined(lines[start..])
+  }
+
+  series = links_to("books/", rows[0])[0].target.cut('-').0 + "-"
+  for other, page in @files {
+    if other.starts_with(series) {
+      expect links_to("contents/", page).map(link => link.target) == [path]
+    }
+  }
 }
 
 fn Site.check_edition(self, readers: Audience, library: [Draft], max_bytes: Size) {
@@ -155,8 +201,11 @@ fn check_rules(library: [Draft], max_bytes: Size) {
 
   // Whatever the teachers' material says, the students' pages are the same to the byte.
   guide = fixtures.book("Түлхүүр", "аа аө өа өө нууц", :teachers)
-  expect site_for(:students, [guide] + books_of(library, secret: " нууц\nаа"), max_bytes)
-    == for_students
+  expect site_for(
+    :students,
+    [guide] + books_of(library, secret: " нууц\nаа\n# аө\n## өа"),
+    max_bytes,
+  ) == for_students
 }
 
 test "a small library keeps every rule" (library: List<Draft>, spare: u8) {
@@ -164,11 +213,14 @@ test "a small library keeps every rule" (library: List<Draft>, spare: u8) {
 }
 
 test "so does one that overflows its letters, words, paragraphs and shelves" {
+  has_headings = each(false, true)
   var rng = random.new(1), library = List<Draft>()
   for number in 0..20 {
     readers: Audience = if number % 7 == 3 { :teachers } else { :students }
     gaps = Gap.all.filter(gap => gap is not :line or number % 2 == 1)
-    library.push(random_draft(edit rng, readers, 10 * number, gaps))
+    library.push(
+      random_draft(edit rng, readers, 10 * number, gaps, has_headings and number % 2 == 1)
+    )
   }
 
   check_rules(library, each(1500, 16_000))

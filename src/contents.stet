@@ -1,0 +1,25 @@
+// The pages that list a book's sections.
+import markup
+import ./labels
+import ./pages { Layout, Page, Series }
+import ./reading { PageMap, Place }
+import ./sections { Section }
+
+pub fn lay_out(
+  layout: Layout,
+  book_number: Size,
+  title: Str,
+  listed: [Section],
+  page_map: PageMap,
+) -> List<Page> {
+  heading: Html = "<h2>{labels.contents}</h2>\n"
+  rows = listed.map(section => row(section, page_map))
+  layout.paginate(Series { address: reading.contents_of(book_number), title }, [heading] + rows)
+}
+
+// The indent isn't in head.html, where every other page would have to carry it.
+fn row(section: Section, page_map: PageMap) -> Html {
+  target = page_map.link_from(:contents, Place { paragraph: section.start, offset: 0 })
+  link: Html = "<a href='{target}'>{section.name}</a>"
+  if section.is_lesson() { "<p style='margin-left:1.5em'>{link}</p>\n" } else { "<p>{link}</p>\n" }
+}
