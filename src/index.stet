@@ -1,17 +1,23 @@
-// Finds the books that have each word, ranks them, and chooses the occurrence to quote from each.
+// Finds the books and sections that have each word, ranks them, and chooses what to quote.
 part proofs/index
 
 import ./alphabet { Alphabet }
-import ./edition { Book }
+import ./edition { Book, Paragraph }
 import ./excerpt
 import ./forms { Forms }
+import ./sections { Section }
 import ./words { Span }
+
+const sections_listed = 3
 
 // `forms` are all the words that lead to this entry, including its headword. The best match is
 // first.
 pub data Entry { headword: Text, forms: List<Text>, matches: List<Match> = [] }
 
-pub data Match { book: Size, count: Int, quoted: Occurrence }
+// `sections` are the ones to list under the book, best first.
+pub data Match { book: Size, count: Int, quoted: Occurrence, sections: List<SectionMatch> = [] }
+
+pub data SectionMatch { section: Int, count: Int, first: Occurrence }
 
 pub data Occurrence { paragraph: Size, span: Span, quality: Int }
 
@@ -202,51 +208,60 @@ fn add_matches(
   claim grew_into(old entries, entries) and quote_own_forms(entries, books)
   claim cover_book(entries, number, books[number])
 
-  paragraphs = books[number].paragraphs().map(paragraph => paragraph.text)
-  var word_count = 0
-  for paragraph, text in paragraphs {
-    invariant grew_into(old entries, entries) and quote_own_forms(entries, books)
-    invariant every done in paragraphs[..paragraph] { cover_text(entries, number, done) }
+  paragraphs = books[number].paragraphs()
+  divided = sections.divide(paragraphs)
+  all_words = occurrences(paragraphs)
+  by_entry = all_words.group_by(each => entry_of_word[each.word(paragraphs)])
+  for position, own in by_entry { entries[position].matches.push(Match(number, own, divided)) }
 
-    spec earlier = entries
-    spans = words.spans(text)
-    for at, span in spans {
-      invariant grew_into(earlier, entries) and quote_own_forms(entries, books)
-      invariant every done in spans[..at] {
-        any entry in entries {
-          words.has_form_at(text, done, entry.forms) and entry.lists(number)
-        }
-      }
-
-      occurrence = Occurrence { paragraph, span, quality: excerpt.quality(text, span) }
-      position = entry_of_word[text[span.start..span.end]]
-      prove words.has_form_at(text, span, entries[position].forms)
-      spec before = entries
-      entries[position].add(number, occurrence)
-      prove grew_into(before, entries)
-      word_count += 1
-    }
-
-    proof growing_loses_nothing(earlier, entries)
-    prove cover_text(entries, number, text)
-  }
-
-  word_count
+  all_words.size
 }
 
-// Books are read one after another, so only the last match can be this book's.
-fn Entry.add(edit self, book: Size, occurrence: Occurrence) {
-  claim @lists(book) and every found in old @matches { @lists(found.book) }
-  claim every found in @matches {
-    (found.book == book and found.quoted == occurrence)
-      or any kept in old @matches { found.book == kept.book and found.quoted == kept.quoted }
+// Every word of a book, in order.
+fn occurrences(paragraphs: [Paragraph]) -> List<Occurrence> {
+  var found = List<Occurrence>()
+  for number, paragraph in paragraphs {
+    for span in words.spans(paragraph.text) {
+      found.push(Occurrence {
+        paragraph: number,
+        span,
+        quality: excerpt.quality(paragraph.text, span),
+      })
+    }
   }
 
-  if @matches.last()?.book != book { @matches.push(Match { book, count: 0, quoted: occurrence }) }
+  found
+}
 
-  edit current = @matches[@matches.size - 1]
-  current.count += 1
-  if occurrence.quality > current.quoted.quality { current.quoted = occurrence }
+fn Occurrence.word(self, paragraphs: [Paragraph]) -> Str {
+  paragraphs[@paragraph].text[@span.start..@span.end]
+}
+
+// `own` has one entry's occurrences in the book, in order.
+fn Match.new(book: Size, own: [Occurrence], divided: [Section]) -> Match {
+  if divided.is_empty() {
+    return Match { book, count: own.size, quoted: best_to_quote(own) }
+  }
+
+  by_section = own.group_by(each => sections.find(divided, each.paragraph))
+  var ranked = by_section.map((section, inside) => SectionMatch {
+    section,
+    count: inside.size,
+    first: inside[0],
+  })
+
+  ranked.sort_by(found => {
+    is_in_heading = divided[found.section].has_heading_at(found.first.paragraph)
+    (not is_in_heading, -found.count, found.section)
+  })
+
+  quoted = best_to_quote(by_section[ranked[0].section])
+  Match { book, count: own.size, quoted, sections: ranked.first_items(sections_listed) }
+}
+
+// Of several that are as good, this is the first.
+fn best_to_quote(candidates: [Occurrence]) -> Occurrence {
+  candidates.max_by(each => each.quality) else panic("a group is never empty")
 }
 
 // Books with the word in their title come first. The sort is stable, so ties keep the books' order.

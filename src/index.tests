@@ -78,3 +78,41 @@ test "text counts on both sides of an occurrence, up to 80 bytes on each" {
   expect quoted_line([(0, 79), (0, 80), (0, 81)]) == 1
   expect quoted_line([(500, 0), (41, 40), (0, 500)]) == 1
 }
+
+// The position, the count and the first paragraph of each section that's listed for the word.
+fn listed_sections(text: Str, headword: Str = "ном") -> Text {
+  entries = entries_of([book("А", text)])
+  entry = entries.first_where(each => each.headword == headword) else panic("the text has the word")
+  "{entry.matches[0].sections.map(found => (found.section, found.count, found.first.paragraph))}"
+}
+
+expect listed_sections("ном") == "[]"
+
+test "three sections are listed: by their own heading, then most uses, then earliest" {
+  expect listed_sections("ном\n# Ус\nном\n# Номын сан\n## Ус\nус\nном\nномын")
+    == "[(2, 1, 3), (3, 2, 6), (0, 1, 0)]"
+}
+
+test "the name Эхлэл isn't indexed or counted, and doesn't rank its section" {
+  expect entries_of([book("А", "ус\n# Ус")]).map(entry => entry.headword) == ["ус"]
+  expect listed_sections("эхлэл\n# Ус\nэхлэл эхлэл", "эхлэл") == "[(1, 2, 2), (0, 1, 0)]"
+}
+
+test "the occurrence to quote is chosen within the best section" {
+  entries = entries_of([book("А", "ус ус ном ус ус\n# Ном\nус ном\nус ном\n# Ус\nус ус ном ус ус")])
+  expect entries[0].matches[0].quoted.paragraph == 2
+}
+
+test "sections are ranked as the plain model ranks them" (sketches: List<Sketch>) {
+  plain = sketches.map(sketch => {
+    heading: List<Text> = [if sketch.is_in_title { "ном" } else { "ус" }]
+    body: List<Text> = List.filled(sketch.times_used, "ном") + List.filled(sketch.other_words, "ус")
+    model.Section { heading, text: heading + body }
+  })
+
+  text = plain.map(each => "## {each.text[0]}\n{each.text[1..].join(" ")}\n").join("")
+  for entry in entries_of([book("А", text)]) {
+    expect entry.matches[0].sections.map(found => found.section)
+      == model.best_sections(plain, entry.headword)
+  }
+}

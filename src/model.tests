@@ -96,3 +96,23 @@ fn outranks(one: Book, other: Book, headword: Str, average: Int) -> Bool {
   one.text.count(word => word == headword) * (other.text.size + average)
     > other.text.count(word => word == headword) * (one.text.size + average)
 }
+
+// A section, with each word replaced by its headword. `text` includes the heading.
+pub data Section { heading: List<Text>, text: List<Text> }
+
+// The positions of the sections to list for the word, best first.
+pub fn best_sections(sections: [Section], headword: Str) -> List<Int> {
+  counts = sections.map(section => section.text.count(word => word == headword))
+  var ranked = List<Int>()
+  for is_in_heading in [true, false] {
+    for count in reverse 1..=(counts.max() else 0) {
+      for at, section in sections {
+        if section.heading.has(headword) == is_in_heading and counts[at] == count {
+          ranked.push(at)
+        }
+      }
+    }
+  }
+
+  ranked.first_items(3)
+}

@@ -13,6 +13,10 @@ pub data Section {
 
 pub fn Section.is_lesson(self) -> Bool { @level == :lesson }
 
+pub fn Section.has_heading_at(self, paragraph: Size) -> Bool {
+  @level is not none and paragraph == @start
+}
+
 pub fn has_headings(paragraphs: [Paragraph]) -> Bool { paragraphs.any(each => each.is_heading()) }
 
 // A book without headings has no sections.
@@ -37,4 +41,9 @@ pub fn divide(paragraphs: [Paragraph]) -> List<Section> {
   }
 
   found
+}
+
+// The position of the section that has this paragraph.
+pub fn find(divided: [Section], paragraph: Size) -> Int {
+  divided.partition_point(section => section.start <= paragraph) - 1
 }
