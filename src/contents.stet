@@ -17,9 +17,8 @@ pub fn lay_out(
   layout.paginate(Series { address: reading.contents_of(book_number), title }, [heading] + rows)
 }
 
-// The indent isn't in head.html, where every other page would have to carry it.
 fn row(section: Section, page_map: PageMap) -> Html {
   target = page_map.link_from(:contents, Place { paragraph: section.start, offset: 0 })
   link: Html = "<a href='{target}'>{section.name}</a>"
-  if section.is_lesson() { "<p style='margin-left:1.5em'>{link}</p>\n" } else { "<p>{link}</p>\n" }
+  if section.is_lesson() { pages.indented_row(link) } else { "<p>{link}</p>\n" }
 }

@@ -517,3 +517,17 @@ test "a shelf opens a book with headings on its contents, and its pages link bac
     expect not file_has("out/books/1/1-1.html", "Гарчиг")
   })
 }
+
+test "students who look up ус are led to the chapter and the lesson that teach it" with scenarios {
+  with_textbooks(() => {
+    expect run_command("in out").exit_code == 0
+    page = read_file("out/words/0/0-1.html") else panic("it was built")
+    listing = page.split_text(">ус</h2>")[1].cut_text("<h2").0
+    expect listing.split_text("<")[1..].filter_map(tag => tag.cut('>').1).join("").lines() == [
+      "1. Байгаль 5 5-р анги · 7 удааДалайн ус давстай.",
+      "Ус 2 удаа",
+      "Бороо (Ус) 3 удаа",
+      "Эхлэл 1 удаа",
+    ]
+  })
+}

@@ -110,3 +110,6 @@ fn pager(at: Address, page: Int, page_count: Int) -> Html {
 
 // A link with enough space around it for a thumb.
 pub fn key(link: Str, label: Str) -> Html { "<a class='key' href='{link}'>{label}</a>\n" }
+
+// The style isn't in head.html, where every page would have to carry it.
+pub fn indented_row(content: Html) -> Html { "<p style='margin-left:1.5em'>{content}</p>\n" }

@@ -1,10 +1,10 @@
-// The pages that list each word's books, with an excerpt from each.
+// The pages that list each word's books, with an excerpt and the best sections of each.
 import markup
 import ./address { Address }
 import ./catalog { Card }
 import ./edition { Paragraph }
 import ./excerpt
-import ./index { Entry, Match }
+import ./index { Entry, Match, Occurrence, SectionMatch }
 import ./labels
 import ./pages { Layout, Page, Series }
 import ./reading { PageMap, Place }
@@ -47,11 +47,11 @@ pub fn build<E>(
   room = layout.room(series(Size.largest(), labels.found))
 
   for position, entry in entries {
-    rows = match_rows(entry, sources)
+    own = series(last_number + 1, entry.headword)
+    rows = match_rows(entry, sources, layout.room(own)).flatten()
     whole: Html = "<h2 id='w{position}'>{entry.headword}</h2>\n{rows}"
     if pages.size_of(whole) > room {
       last_number += 1
-      own = series(last_number, entry.headword)
       save(layout.paginate(own, rows))
       links.push(own.address.link_from(:find))
       continue
@@ -77,23 +77,44 @@ fn series(number: Size, title: Str) -> Series {
   Series { address: Address { area: :words, series: number }, title }
 }
 
-fn match_rows(entry: Entry, sources: [Source]) -> List<Html> {
+fn match_rows(entry: Entry, sources: [Source], room: Int) -> List<List<Html>> {
   proved require can_quote(entry, sources)
-  claim result.size == entry.matches.size
+  claim result.size == entry.matches.size and every rows in result { not rows.is_empty() }
 
   // Each excerpt is cut around a whole word, and that's a form of the word that was looked up.
   claim before excerpt.around(paragraph, span) { words.has_form_at(paragraph, span, entry.forms) }
 
-  List.filled_by(entry.matches.size, at => match_row(at + 1, entry.matches[at], sources))
+  List.filled_by(entry.matches.size, at => rows_for_book(at + 1, entry.matches[at], sources, room))
 }
 
-fn match_row(rank: Int, found: Match, sources: [Source]) -> Html {
+// A match that fits in `room` is one row, so that it stays on one page.
+fn rows_for_book(rank: Int, found: Match, sources: [Source], room: Int) -> List<Html> {
   source = sources[found.book]
-  place = Place { paragraph: found.quoted.paragraph, offset: found.quoted.span.start }
-  link = source.page_map.link_from(:words, place)
   facts = "{labels.grades(source.card.grades)} · {labels.times(found.count)}"
-  quoted = quotation(source.paragraphs[place.paragraph].text, found.quoted.span)
-  "<p>{rank}. <a href='{link}'>{source.card.title}</a> <small>{facts}</small><br>{quoted}</p>\n"
+  link = source.link_to(found.quoted)
+  title: Html = "{rank}. <a href='{link}'>{source.card.title}</a> <small>{facts}</small>"
+  quoted = quotation(source.paragraphs[found.quoted.paragraph].text, found.quoted.span)
+  summary: Html = "<p>{title}<br>{quoted}</p>\n"
+  if found.sections.is_empty() { return [summary] }
+
+  section_rows = found.sections.map(listed => section_row(listed, source))
+  whole: Html = "{summary}{section_rows}"
+  if pages.size_of(whole) <= room { return [whole] }
+  if pages.size_of(summary) <= room { return [summary] + section_rows }
+
+  divided_summary: List<Html> = ["<p>{title}</p>\n", "<p>{quoted}</p>\n"]
+  divided_summary + section_rows
+}
+
+fn section_row(found: SectionMatch, source: Source) -> Html {
+  section = source.sections[found.section]
+  link: Html = "<a href='{source.link_to(found.first)}'>{section.name}</a>"
+  chapter = if section.chapter is some(name) { " ({name})" } else { "" }
+  pages.indented_row("{link}{chapter} <small>{labels.times(found.count)}</small>")
+}
+
+fn Source.link_to(self, word: Occurrence) -> Text {
+  @page_map.link_from(:words, Place { paragraph: word.paragraph, offset: word.span.start })
 }
 
 // The dots stay outside the quotation, which has only the book's own text.

@@ -43,3 +43,35 @@ test "dots show where a paragraph goes on" {
   expect quotation("{filler} 2 a 3 {filler}", Span { start: 103, end: 104 }).text()
     == "…<q>2 <b>a</b> 3</q>…"
 }
+
+test "a word lists its best three sections, each linked to its first use" {
+  (_, saved) = built([fixtures.book("А", "ном\n# <Ус>\n## Ном\n## Ус\nус\nном ном\n# Ус\nном")])
+  rows = saved[0].html.text().cut_text("<h2 id='w1'>").0.split_text("<p style='margin-left:1.5em'>")
+  expect rows[1..] == [
+    "<a href='../../books/0/0-1.html#p2'>Ном</a> (&lt;Ус&gt;) <small>1 удаа</small></p>\n",
+    "<a href='../../books/0/0-1.html#p5'>Ус</a> (&lt;Ус&gt;) <small>2 удаа</small></p>\n",
+    "<a href='../../books/0/0-1.html#p0'>Эхлэл</a> <small>1 удаа</small></p>\n",
+  ]
+}
+
+// The numbers of excerpts and of sections on each page.
+fn shares(books: [Book]) -> List<(Int, Int)> {
+  built(books).1.map(page => (page.html.text().count("<q>"), page.html.text().count("<p style")))
+}
+
+test "a match that fits on a page isn't divided" {
+  on_pages = shares(List.filled(25, fixtures.book("А", "# Ном\n## Ном")))
+  expect on_pages.size > 1 and on_pages.all(((excerpts, listed)) => listed == 2 * excerpts)
+}
+
+test "a match that's too long for a page goes on over the next" {
+  expect shares([fixtures.book("А", "# {"1".repeat(600)}\nном\n".repeat(3))])
+    == [(1, 1), (0, 1), (0, 1)]
+  expect shares([fixtures.book("1".repeat(500), "# 1\n{"&".repeat(80)}ном{"&".repeat(80)}")])
+    == [(0, 0), (1, 1)]
+}
+
+test "a lesson's name that can't fit with its chapter's is reported" {
+  name = "1".repeat(800)
+  expect shares([fixtures.book("А", "# {name}\n## {name}\nном")]) fails pages.TooLarge { .. }
+}

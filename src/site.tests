@@ -7,9 +7,15 @@ import ./audience { Audience }
 import ./drafts { Draft, Gap, Line, Seen, alphabet_text, books_of, random_draft, rules, seen_by }
 import ./fixtures
 import ./model
+import ./words
 
 // `grouped` has the same books as `books`, with each word replaced by its headword.
-data Expected { books: List<Seen>, vocabulary: Set<Text>, grouped: List<model.Book> }
+data Expected {
+  books: List<Seen>,
+  vocabulary: Set<Text>,
+  headwords: Map<Text, Text>,
+  grouped: List<model.Book>,
+}
 
 fn Expected.new(books: [Seen]) -> Expected {
   vocabulary = Set.of(books.flat_map(book => book.forms))
@@ -18,7 +24,12 @@ fn Expected.new(books: [Seen]) -> Expected {
     text: book.forms.map(form => rules.headword(form, vocabulary)),
   })
 
-  Expected { books, vocabulary, grouped }
+  headwords = Map.of(vocabulary.keys(), form => (form, rules.headword(form, vocabulary)))
+  Expected { books, vocabulary, headwords, grouped }
+}
+
+fn Expected.headwords_in(self, line: Line) -> List<Text> {
+  line.forms.map(form => @headwords[form])
 }
 
 data Site { files: Map<Text, Text> }
@@ -116,7 +127,8 @@ fn Site.check_word(self, word: Link, expected: Expected) {
   headword = rules.headword(word.label, expected.vocabulary)
   ranked = model.ranking(expected.grouped, headword)
   listing = @results(word.target)
-  links = links_to("books/", listing)
+  matches = listing.split_text("<p>")[1..]
+  links = matches.map(rows => links_to("books/", rows)[0])
   expect links.map(link => link.label) == ranked.map(number => expected.books[number].card.title)
 
   for at, row in between(listing, "<p>", "</p>") {
@@ -132,6 +144,46 @@ fn Site.check_word(self, word: Link, expected: Expected) {
 
     expect between(@files[links[at].target.cut('#').0], "<h1>", "</h1>")[0] == links[at].label
     expect @block(links[at].target).contains(bold)
+    @check_sections(matches[at], quoted, headword, book.paragraphs, expected)
+  }
+}
+
+// `rows` are one book's match for the headword.
+fn Site.check_sections(
+  self,
+  rows: Str,
+  quoted: Str,
+  headword: Str,
+  lines: [Line],
+  expected: Expected,
+) {
+  starts = section_starts(lines)
+  parts = List.filled_by(starts.size, at => lines[starts[at]..(starts.get(at + 1) else lines.size)])
+  plain = parts.map(part => model.Section {
+    heading: if part[0].heading is none { [] } else { expected.headwords_in(part[0]) },
+    text: part.flat_map(line => expected.headwords_in(line)),
+  })
+
+  best = model.best_sections(plain, headword)
+  listed = between(rows, "<p style", "</p>")
+  expect listed.size == best.size
+  for rank, number in best {
+    part = parts[number]
+    chapter = lines[..starts[number]].last_where(line => line.heading == :chapter)
+    note = if part[0].heading == :lesson and chapter is some(line) { " ({line.text})" } else { "" }
+    count = plain[number].text.count(each => each == headword)
+    expect html.unescape(listed[rank])
+      .ends_with("'>{section_name(part[0])}</a>{note} <small>{count} удаа</small>")
+    if rank == 0 { expect part.any(line => line.text.contains(quoted)) }
+
+    // The link leads into the first paragraph with the word, and to a piece of it that has the
+    // word.
+    first =
+      part.find_where(line => expected.headwords_in(line).has(headword)) else panic("it's listed")
+    rest = lines[starts[number] + first..]
+    target = links_to("books/", listed[rank])[0].target
+    expect joined(rest[1..]).size < @book_text(target).size <= joined(rest).size
+    expect words.list(@block(target)).any(form => expected.headwords[form] == headword)
   }
 }
 
@@ -224,4 +276,14 @@ test "so does one that overflows its letters, words, paragraphs and shelves" {
   }
 
   check_rules(library, each(1500, 16_000))
+}
+
+test "a section's link lands on the word, even far into a long paragraph" {
+  site = site_for(
+    :students,
+    [fixtures.book("Ном", "# 1\n{"2 ".repeat(2000)}өө {"3 ".repeat(2000)}өө")],
+    1500,
+  )
+  [word] = site.words_below("index.html", "") else panic("there's one word")
+  expect site.block(links_to("books/", site.results(word.target))[1].target).contains("2 өө")
 }
