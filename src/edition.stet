@@ -118,13 +118,18 @@ fn starts_line(passages: [Passage], at: Size, number: Size) -> Bool {
 }
 
 fn parse_line(line: Str, can_be_heading: Bool) -> Paragraph {
+  claim result.keeps(line) and line.contains(result.text)
+
   if can_be_heading {
     for level in Level.all {
       name = line.strip_prefix(level.prefix) else continue
+      prove appears_at(line, name, level.prefix.size)
+      proof part_of_part(line, name, unicode.trim(name))
       return Paragraph { text: unicode.trim(name), level }
     }
   }
 
+  prove appears_at(line, line.trim(), line.size - line.trim_start().size)
   Paragraph { text: line.trim() }
 }
 
@@ -132,7 +137,7 @@ fn parse_line(line: Str, can_be_heading: Bool) -> Paragraph {
 fn lines(text: Str) -> List<Str> {
   claim result.flat_map(line => line.bytes) == text.bytes.filter(byte => not line_breaks.has(byte))
   claim every line in result {
-    text.contains(line.trim()) and not line.has('\n') and not line.has('\r')
+    text.contains(line) and not line.has('\n') and not line.has('\r')
   }
 
   var found = List<Str>(), start = 0
@@ -140,12 +145,12 @@ fn lines(text: Str) -> List<Str> {
     invariant found.flat_map(line => line.bytes)
       == text.bytes[..start].filter(byte => not line_breaks.has(byte))
     invariant every line in found {
-      text.contains(line.trim()) and not line.has('\n') and not line.has('\r')
+      text.contains(line) and not line.has('\n') and not line.has('\r')
     }
 
     end = if text[start..].find_in(line_breaks) is some(size) { start + size } else { text.size }
     next = text[start..end]
-    proof trimmed_part_is_exact(text, start, end)
+    prove appears_at(text, next, start)
     prove next.bytes.filter(byte => not line_breaks.has(byte)) == next.bytes
     found.push(next)
     if end == text.size { return found }
@@ -153,10 +158,13 @@ fn lines(text: Str) -> List<Str> {
   }
 }
 
-proof fn trimmed_part_is_exact(text: [u8], start: Int, end: Int) {
-  require 0 <= start <= end <= text.size
-  claim text.contains(text[start..end].trim())
+proof fn part_of_part(text: [u8], line: [u8], piece: [u8]) {
+  require text.contains(line) and line.contains(piece)
+  claim text.contains(piece) and every byte in piece { line.has(byte) }
 
-  part = text[start..end]
-  prove appears_at(part, part.trim(), part.size - part.trim_start().size)
+  prove every outer: Int, inner: Int {
+    if appears_at(text, line, outer) and appears_at(line, piece, inner) {
+      appears_at(text, piece, outer + inner)
+    }
+  }
 }

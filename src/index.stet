@@ -54,12 +54,15 @@ pub spec fn cover_book(entries: [Entry], number: Int, book: Book) -> Bool {
     and every paragraph in book.paragraphs() { cover_text(entries, number, paragraph.text) }
 }
 
+spec fn Occurrence.is_one_of(self, forms: [Text], paragraphs: [Paragraph]) -> Bool {
+  paragraphs.get(@paragraph) is some(paragraph) and words.has_form_at(paragraph.text, @span, forms)
+}
+
 // Whether what's quoted is a whole word of the book, and one of these forms.
 spec fn Match.quotes(self, forms: [Text], books: [Book]) -> Bool {
   books.get(@book) is some(book)
     and book.paragraphs() returns _
-    and book.paragraphs().get(@quoted.paragraph) is some(paragraph)
-    and words.has_form_at(paragraph.text, @quoted.span, forms)
+    and @quoted.is_one_of(forms, book.paragraphs())
 }
 
 pub spec fn quote_own_forms(entries: [Entry], books: [Book]) -> Bool {
@@ -211,14 +214,38 @@ fn add_matches(
   paragraphs = books[number].paragraphs()
   divided = sections.divide(paragraphs)
   all_words = occurrences(paragraphs)
-  by_entry = all_words.group_by(each => entry_of_word[each.word(paragraphs)])
-  for position, own in by_entry { entries[position].matches.push(Match(number, own, divided)) }
+  by_entry = group_by_entry(all_words, paragraphs, entry_of_word)
+  for position, own in by_entry {
+    invariant grew_into(old entries, entries) and quote_own_forms(entries, books)
+    invariant every done, _ in by_entry {
+      done < entries.size and (_rest.has(done) or entries[done].lists(number))
+    }
+
+    prove every each in own { each.has_entry(position, paragraphs, entry_of_word) }
+    prove every each in own { each.is_one_of(entries[position].forms, paragraphs) }
+    spec before = entries
+    entries[position].add(Match(number, own, divided))
+    prove grew_into(before, entries)
+  }
 
   all_words.size
 }
 
 // Every word of a book, in order.
 fn occurrences(paragraphs: [Paragraph]) -> List<Occurrence> {
+  claim every each in result {
+    each.paragraph < paragraphs.size
+      and words.is_whole_word(paragraphs[each.paragraph].text, each.span)
+  }
+
+  claim every number, paragraph in paragraphs {
+    every span: Span {
+      if words.is_whole_word(paragraph.text, span) {
+        any each in result { each.paragraph == number and each.span == span }
+      }
+    }
+  }
+
   var found = List<Occurrence>()
   for number, paragraph in paragraphs {
     for span in words.spans(paragraph.text) {
@@ -233,12 +260,52 @@ fn occurrences(paragraphs: [Paragraph]) -> List<Occurrence> {
   found
 }
 
-fn Occurrence.word(self, paragraphs: [Paragraph]) -> Str {
-  paragraphs[@paragraph].text[@span.start..@span.end]
+fn group_by_entry(
+  all_words: [Occurrence],
+  paragraphs: [Paragraph],
+  entry_of_word: Map<Text, Size>,
+) -> Map<Size, List<Occurrence>> {
+  claim every each in all_words {
+    any position, _ in result { each.has_entry(position, paragraphs, entry_of_word) }
+  }
+
+  claim every position, own in result {
+    not own.is_empty()
+      and own == all_words.filter(each => each.has_entry(position, paragraphs, entry_of_word))
+  }
+
+  var groups = Map<Size, List<Occurrence>>()
+  for at, next in all_words {
+    invariant every each in all_words[..at] {
+      any position, _ in groups { each.has_entry(position, paragraphs, entry_of_word) }
+    }
+
+    invariant every position, own in groups {
+      not own.is_empty()
+        and own
+          == all_words[..at].filter(each => each.has_entry(position, paragraphs, entry_of_word))
+    }
+
+    entry = entry_of_word[paragraphs[next.paragraph].text[next.span.start..next.span.end]]
+    prove next.has_entry(entry, paragraphs, entry_of_word)
+    prove groups.has(entry)
+      or all_words[..at].filter(each => each.has_entry(entry, paragraphs, entry_of_word)).is_empty()
+    groups.get_or_insert(entry, []).push(next)
+  }
+
+  groups
+}
+
+fn Entry.add(edit self, take found: Match) {
+  claim @lists(found.book) and every kept in old @matches { @lists(kept.book) }
+
+  @matches.push(found)
 }
 
 // `own` has one entry's occurrences in the book, in order.
 fn Match.new(book: Size, own: [Occurrence], divided: [Section]) -> Match {
+  claim result.book == book and own.has(result.quoted)
+
   if divided.is_empty() {
     return Match { book, count: own.size, quoted: best_to_quote(own) }
   }

@@ -31,6 +31,18 @@ spec fn leads_to_entries(entry_of_word: Map<Text, Size>, entries: [Entry]) -> Bo
   }
 }
 
+spec fn Occurrence.has_entry(
+  self,
+  position: Int,
+  paragraphs: [Paragraph],
+  entry_of_word: Map<Text, Size>,
+) -> Bool {
+  paragraphs.get(@paragraph) is some(paragraph)
+    and paragraph.text.slice(@span.start, @span.end) is some(word)
+    and entry_of_word.get(word) is some(own)
+    and own == position
+}
+
 // Whether each entry has the forms that it had, and still lists the books that it did.
 spec fn grew_into(earlier: [Entry], later: [Entry]) -> Bool {
   later.size == earlier.size and every at, entry in earlier {
