@@ -12,6 +12,9 @@ pub fn lay_out(
   listed: [Section],
   page_map: PageMap,
 ) -> List<Page> {
+  // Each section has one row, after the heading's.
+  claim if succeeds { result.sum(page => page.row_count) == 1 + listed.size }
+
   heading: Html = "<h2>{labels.contents}</h2>\n"
   rows = listed.map(section => row(section, page_map))
   layout.paginate(Series { address: reading.contents_of(book_number), title }, [heading] + rows)

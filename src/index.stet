@@ -71,11 +71,44 @@ pub spec fn quote_own_forms(entries: [Entry], books: [Book]) -> Bool {
   }
 }
 
+// Whether the book, and each listed section, has as many of these occurrences as it says.
+spec fn Match.counts(self, own: [Occurrence], divided: [Section]) -> Bool {
+  @count == own.size
+    and @sections.is_empty() == divided.is_empty()
+    and every listed in @sections { listed.counts(own, divided) }
+}
+
+spec fn SectionMatch.counts(self, own: [Occurrence], divided: [Section]) -> Bool {
+  section = divided.get(@section) else return false
+  inside = own.filter(each => section.has(each.paragraph))
+  @count == inside.size and inside.first() == @first
+}
+
+spec fn Match.counts_forms(self, forms: [Text], books: [Book]) -> Bool {
+  opaque
+  book = books.get(@book) else return false
+  if not (book.paragraphs() returns _) { return false }
+  paragraphs = book.paragraphs()
+  occurrences(paragraphs) returns _
+    and sections.divide(paragraphs) returns _
+    and @counts(
+      occurrences(paragraphs).filter(each => each.is_one_of(forms, paragraphs)),
+      sections.divide(paragraphs),
+    )
+}
+
+spec fn count_own_forms(entries: [Entry], books: [Book]) -> Bool {
+  every entry in entries {
+    every found in entry.matches { found.counts_forms(entry.forms, books) }
+  }
+}
+
 // Returns the entries in the alphabet's order.
 pub fn build(books: [Book], word_forms: Forms, letters: Alphabet) -> List<Entry> {
   claim share_no_form(result)
   claim every number, book in books { cover_book(result, number, book) }
   claim quote_own_forms(result, books)
+  claim count_own_forms(result, books)
 
   written_words = distinct_words(books)
   vocabulary = Set.of(written_words.map(words.normalize))
@@ -91,7 +124,7 @@ pub fn build(books: [Book], word_forms: Forms, letters: Alphabet) -> List<Entry>
   for number, book in books {
     invariant share_no_form(entries) and leads_to_entries(entry_of_word, entries)
     invariant every done in 0..number { cover_book(entries, done, books[done]) }
-    invariant quote_own_forms(entries, books)
+    invariant quote_own_forms(entries, books) and count_own_forms(entries, books)
 
     spec earlier = entries
     word_count = add_matches(edit entries, entry_of_word, books, number)
@@ -204,12 +237,14 @@ fn add_matches(
   number: Size,
 ) -> Int {
   proved require leads_to_entries(entry_of_word, entries) and quote_own_forms(entries, books)
+  proved require share_no_form(entries) and count_own_forms(entries, books)
   proved require number < books.size and every word: Str {
     if has_word(books[number], word) { entry_of_word.has(word) }
   }
 
   claim grew_into(old entries, entries) and quote_own_forms(entries, books)
   claim cover_book(entries, number, books[number])
+  claim count_own_forms(entries, books)
 
   paragraphs = books[number].paragraphs()
   divided = sections.divide(paragraphs)
@@ -217,21 +252,32 @@ fn add_matches(
   by_entry = group_by_entry(all_words, paragraphs, entry_of_word)
   for position, own in by_entry {
     invariant grew_into(old entries, entries) and quote_own_forms(entries, books)
+    invariant count_own_forms(entries, books)
     invariant every done, _ in by_entry {
       done < entries.size and (_rest.has(done) or entries[done].lists(number))
     }
 
-    prove every each in own { each.has_entry(position, paragraphs, entry_of_word) }
-    prove every each in own { each.is_one_of(entries[position].forms, paragraphs) }
+    proof group_has_own_forms(old entries, position, entry_of_word, all_words, paragraphs)
+    found = Match(number, own, divided)
+    prove found.quotes(entries[position].forms, books)
+    prove found.counts_forms(entries[position].forms, books)
     spec before = entries
-    entries[position].add(Match(number, own, divided))
+    entries[position].add(found)
     prove grew_into(before, entries)
   }
 
   all_words.size
 }
 
-// Every word of a book, in order.
+spec fn are_in_order(found: [Occurrence]) -> Bool {
+  every at in 1..found.size {
+    found[at - 1].paragraph < found[at].paragraph
+      or (found[at - 1].paragraph == found[at].paragraph
+        and found[at - 1].span.end <= found[at].span.start)
+  }
+}
+
+// Every word of a book, once and in order.
 fn occurrences(paragraphs: [Paragraph]) -> List<Occurrence> {
   claim every each in result {
     each.paragraph < paragraphs.size
@@ -246,9 +292,23 @@ fn occurrences(paragraphs: [Paragraph]) -> List<Occurrence> {
     }
   }
 
+  claim are_in_order(result)
+
   var found = List<Occurrence>()
   for number, paragraph in paragraphs {
-    for span in words.spans(paragraph.text) {
+    invariant are_in_order(found) and every each in found { each.paragraph < number }
+
+    spans = words.spans(paragraph.text)
+    for at, span in spans {
+      invariant are_in_order(found)
+      invariant if found.last() is some(last) {
+        if at == 0 {
+          last.paragraph < number
+        } else {
+          last.paragraph == number and last.span == spans[at - 1]
+        }
+      }
+
       found.push(Occurrence {
         paragraph: number,
         span,
@@ -304,26 +364,47 @@ fn Entry.add(edit self, take found: Match) {
 
 // `own` has one entry's occurrences in the book, in order.
 fn Match.new(book: Size, own: [Occurrence], divided: [Section]) -> Match {
+  proved require divided.is_empty()
+    or every each in own { sections.have_once(divided, each.paragraph) }
   claim result.book == book and own.has(result.quoted)
+  claim result.counts(own, divided)
 
   if divided.is_empty() {
     return Match { book, count: own.size, quoted: best_to_quote(own) }
   }
 
-  by_section = own.group_by(each => sections.find(divided, each.paragraph))
-  var ranked = by_section.map((section, inside) => SectionMatch {
-    section,
-    count: inside.size,
-    first: inside[0],
-  })
-
+  var ranked = count_by_section(own, divided)
   ranked.sort_by(found => {
     is_in_heading = divided[found.section].has_heading_at(found.first.paragraph)
     (not is_in_heading, -found.count, found.section)
   })
 
-  quoted = best_to_quote(by_section[ranked[0].section])
+  best = divided[ranked[0].section]
+  quoted = best_to_quote(own.filter(each => best.has(each.paragraph)))
   Match { book, count: own.size, quoted, sections: ranked.first_items(sections_listed) }
+}
+
+fn count_by_section(own: [Occurrence], divided: [Section]) -> List<SectionMatch> {
+  proved require every each in own { sections.have_once(divided, each.paragraph) }
+  claim every found in result { found.counts(own, divided) }
+
+  var counted = Map<Int, SectionMatch>()
+  for at, next in own {
+    invariant every section, found in counted {
+      found.section == section and found.counts(own[..at], divided)
+    }
+
+    invariant every number, section in divided {
+      counted.has(number) or every each in own[..at] { not section.has(each.paragraph) }
+    }
+
+    section = sections.find(divided, next.paragraph)
+    prove counted.has(section)
+      or own[..at].filter(each => divided[section].has(each.paragraph)).is_empty()
+    counted.get_or_insert(section, SectionMatch { section, count: 0, first: next }).count += 1
+  }
+
+  counted.values()
 }
 
 // Of several that are as good, this is the first.

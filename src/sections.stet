@@ -19,12 +19,44 @@ pub fn Section.has_heading_at(self, paragraph: Size) -> Bool {
 
 pub fn has_headings(paragraphs: [Paragraph]) -> Bool { paragraphs.any(each => each.is_heading()) }
 
+pub fn Section.has(self, paragraph: Int) -> Bool { @start <= paragraph < @end }
+
+// Whether the sections are in order, with no paragraph in two of them.
+spec fn are_apart(divided: [Section]) -> Bool {
+  every at, section in divided {
+    section.start < section.end and every earlier in 0..at { divided[earlier].end <= section.start }
+  }
+}
+
+pub spec fn have_once(divided: [Section], paragraph: Size) -> Bool {
+  are_apart(divided) and any section in divided { section.has(paragraph) }
+}
+
+// Whether the section starts at its own heading, or else at the top, and has no other heading.
+spec fn Section.follows_headings(self, paragraphs: [Paragraph]) -> Bool {
+  @start < @end <= paragraphs.size
+    and @level == paragraphs[@start].level
+    and (if @level is none { @start == 0 } else { @name == paragraphs[@start].text })
+    and every at in @start + 1..@end { paragraphs[at].level is none }
+}
+
 // A book without headings has no sections.
 pub fn divide(paragraphs: [Paragraph]) -> List<Section> {
+  claim result.is_empty() == every paragraph in paragraphs { paragraph.level is none }
+  claim result.is_empty() or every at in 0..paragraphs.size { have_once(result, at) }
+  claim every section in result { section.follows_headings(paragraphs) }
+
   var found = List<Section>(), last_chapter: Str? = none
   if not has_headings(paragraphs) { return found }
 
   for at, paragraph in paragraphs {
+    invariant every done in 0..at {
+      any section in found { section.has(done) }
+    }
+
+    invariant are_apart(found) and (found.last()?.end else 0) == at
+    invariant every section in found { section.follows_headings(paragraphs) }
+
     if at > 0 and not paragraph.is_heading() {
       found[found.size - 1].end = at + 1
       continue
@@ -45,5 +77,10 @@ pub fn divide(paragraphs: [Paragraph]) -> List<Section> {
 
 // The position of the section that has this paragraph.
 pub fn find(divided: [Section], paragraph: Size) -> Int {
+  claim if have_once(divided, paragraph) {
+    0 <= result < divided.size
+      and every at, section in divided { section.has(paragraph) == (at == result) }
+  }
+
   divided.partition_point(section => section.start <= paragraph) - 1
 }

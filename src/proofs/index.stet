@@ -1,4 +1,4 @@
-// The terms and the lemma that index.stet's own proofs use.
+// The terms and the lemmas that index.stet's own proofs use.
 part of index
 
 spec fn has_word(book: Book, word: Str) -> Bool {
@@ -53,6 +53,10 @@ spec fn grew_into(earlier: [Entry], later: [Entry]) -> Bool {
 proof fn growing_loses_nothing(earlier: [Entry], later: [Entry]) {
   require grew_into(earlier, later)
   claim if share_no_form(earlier) { share_no_form(later) }
+  claim every entry_of_word: Map<Text, Size> {
+    if leads_to_entries(entry_of_word, earlier) { leads_to_entries(entry_of_word, later) }
+  }
+
   claim every number: Int, text: Str {
     if cover_text(earlier, number, text) { cover_text(later, number, text) }
   }
@@ -60,4 +64,32 @@ proof fn growing_loses_nothing(earlier: [Entry], later: [Entry]) {
   claim every number: Int, book: Book {
     if cover_book(earlier, number, book) { cover_book(later, number, book) }
   }
+}
+
+proof fn group_has_own_forms(
+  entries: [Entry],
+  position: Size,
+  entry_of_word: Map<Text, Size>,
+  all_words: [Occurrence],
+  paragraphs: [Paragraph],
+) {
+  require position < entries.size
+    and share_no_form(entries)
+    and leads_to_entries(entry_of_word, entries)
+  require every each in all_words {
+    each.paragraph < paragraphs.size
+      and words.is_whole_word(paragraphs[each.paragraph].text, each.span)
+      and any own: Int { each.has_entry(own, paragraphs, entry_of_word) }
+  }
+
+  claim identical(
+    all_words.filter(each => each.has_entry(position, paragraphs, entry_of_word)),
+    all_words.filter(each => each.is_one_of(entries[position].forms, paragraphs)),
+  )
+
+  filter_same(
+    all_words,
+    each => each.has_entry(position, paragraphs, entry_of_word),
+    each => each.is_one_of(entries[position].forms, paragraphs),
+  )
 }
