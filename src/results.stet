@@ -4,8 +4,9 @@ import ./address { Address }
 import ./catalog { Card }
 import ./edition { Paragraph }
 import ./excerpt
-import ./index { Entry, Match, Occurrence, SectionMatch }
+import ./index { Entry }
 import ./labels
+import ./matches { Match, Occurrence, SectionMatch }
 import ./pages { Layout, Page, Series }
 import ./reading { PageMap, Place }
 import ./sections { Section }

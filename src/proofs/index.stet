@@ -1,6 +1,8 @@
 // The terms and the lemmas that index.stet's own proofs use.
 part of index
 
+import ../matches
+
 spec fn has_word(book: Book, word: Str) -> Bool {
   book.paragraphs() returns _ and any paragraph in book.paragraphs() {
     any span: Span {
@@ -29,18 +31,6 @@ spec fn leads_to_entries(entry_of_word: Map<Text, Size>, entries: [Entry]) -> Bo
   every word, position in entry_of_word {
     position < entries.size and words.is_one_of(word, entries[position].forms)
   }
-}
-
-spec fn Occurrence.has_entry(
-  self,
-  position: Int,
-  paragraphs: [Paragraph],
-  entry_of_word: Map<Text, Size>,
-) -> Bool {
-  paragraphs.get(@paragraph) is some(paragraph)
-    and paragraph.text.slice(@span.start, @span.end) is some(word)
-    and entry_of_word.get(word) is some(own)
-    and own == position
 }
 
 // Whether each entry has the forms that it had, and still lists the books that it did.
