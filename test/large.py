@@ -1,7 +1,7 @@
 #!/usr/bin/env python3
 """Builds a made-up library with $PROGRAM, and follows every link on the real disk.
 
-The optional argument is the number of books, each of about 200 KB.
+The optional argument is the number of books, each of about 200 KB. Every other one has headings.
 """
 import itertools
 import os
@@ -35,6 +35,10 @@ def write_library(book_count):
         words = rng.choices(forms, cum_weights=weights, k=13000)
         used.update(words)
         paragraphs = [" ".join(words[at : at + 50]) for at in range(0, len(words), 50)]
+        if book % 2 == 1:
+            for at in range(1, len(paragraphs), 4):
+                heading = ("# " if at % 20 == 1 else "## ") + " ".join(words[at : at + 3])
+                paragraphs[at] = f"{heading}\n[[# secret]]\n{paragraphs[at]}"
         files[f"{book}.txt"] = ". [[secret]]\n".join(paragraphs)
         files["books.csv"] += f"{book}.txt,Ном {book},,Хичээл {book % 9},{book % 12 + 1},students\n"
 
