@@ -123,8 +123,6 @@ fn parse_line(line: Str, can_be_heading: Bool) -> Paragraph {
   if can_be_heading {
     for level in Level.all {
       name = line.strip_prefix(level.prefix) else continue
-      prove appears_at(line, name, level.prefix.size)
-      proof part_of_part(line, name, unicode.trim(name))
       return Paragraph { text: unicode.trim(name), level }
     }
   }
@@ -155,16 +153,5 @@ fn lines(text: Str) -> List<Str> {
     found.push(next)
     if end == text.size { return found }
     start = end + 1
-  }
-}
-
-proof fn part_of_part(text: [u8], line: [u8], piece: [u8]) {
-  require text.contains(line) and line.contains(piece)
-  claim text.contains(piece) and every byte in piece { line.has(byte) }
-
-  prove every outer: Int, inner: Int {
-    if appears_at(text, line, outer) and appears_at(line, piece, inner) {
-      appears_at(text, piece, outer + inner)
-    }
   }
 }

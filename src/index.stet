@@ -74,6 +74,12 @@ pub fn build(books: [Book], word_forms: Forms, letters: Alphabet) -> List<Entry>
   // No word is missing, so the claims above don't rest on a lookup that would panic.
   prove every word in written_words { entry_of_form.has(words.normalize(word)) }
   entry_of_word = Map.of(written_words, word => (word, entry_of_form[words.normalize(word)]))
+
+  // This step shortens the search for the first invariant.
+  prove every word, position in entry_of_word {
+    words.normalize(word) returns _ and entry_of_form.get(words.normalize(word)) == position
+  }
+
   var profiles = List<Profile>()
   for number, book in books {
     invariant share_no_form(entries) and leads_to_entries(entry_of_word, entries)
