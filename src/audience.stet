@@ -3,11 +3,15 @@ import ./mistake { Mistake }
 
 pub type Audience = students | teachers
 
-pub data Passage { audience: Audience, text: Text }
+// An answer is a teachers' passage that opens with [[=. Its text is without the =.
+pub data Passage { audience: Audience, text: Text, is_answer: Bool = false }
+
+pub const line_breaks = ascii_set("\n\r\u{b}\u{c}")
 
 spec fn as_written(passage: Passage) -> [u8] {
   match passage.audience {
     :students => passage.text.bytes
+    :teachers if passage.is_answer => "[[=".bytes + passage.text.bytes + "]]".bytes
     :teachers => "[[".bytes + passage.text.bytes + "]]".bytes
   }
 }
@@ -41,16 +45,32 @@ pub fn passages(text: Str) -> List<Passage> {
     marked = after_opening else return found
     (hidden, some(after_closing)) = marked.cut_text("]]") else fail unpaired(text, rest, "[[")
     if hidden.contains("[[") { fail unpaired(text, rest, "[[") }
-    found.push(Passage { audience: :teachers, text: hidden })
+    answer = hidden.strip_prefix("=")
+    if answer is some(said) and said.find_in(line_breaks) is not none { fail unclosed(text, rest) }
+    found.push(Passage {
+      audience: :teachers,
+      text: answer else hidden,
+      is_answer: answer is not none,
+    })
+
     rest = after_closing
   }
 }
 
-// Reports the first `mark` in `rest`, which is the end of `text`.
-fn unpaired(text: Str, rest: Str, mark: Str) -> Mistake {
+// The line of the first `mark` in `rest`, which is the end of `text`.
+fn line_of(text: Str, rest: Str, mark: Str) -> Int {
   (before, _) = rest.cut_text(mark)
-  line = 1 + text.count("\n") - rest.count("\n") + before.count("\n")
+  1 + text.count("\n") - rest.count("\n") + before.count("\n")
+}
+
+fn unpaired(text: Str, rest: Str, mark: Str) -> Mistake {
+  line = line_of(text, rest, mark)
   Mistake { line, message: "this {mark} has no partner, so it isn't clear what's for teachers" }
+}
+
+fn unclosed(text: Str, rest: Str) -> Mistake {
+  line = line_of(text, rest, "[[")
+  Mistake { line, message: "this answer has to close with ]] on the line where it opens" }
 }
 
 fn unclear(text: Str, run: Str) -> Mistake {

@@ -16,6 +16,18 @@ test "a mark with a third bracket against it is refused, with its line" {
   expect passages("а\n[[а]]\n{unclear}\nа") fails Mistake { line: 3, .. }
 }
 
+test "only [[= opens an answer" {
+  found = passages("=а[[= б ]]=[[=]][[ =в]][[==г]]").filter(passage => passage.is_answer)
+  expect found.map(passage => passage.text) == [" б ", "", "=г"]
+  expect found.all(passage => passage.audience is :teachers)
+}
+
+test "an answer that doesn't close on its line is refused, with the line where it opens" {
+  line_break = each("\n", "\r\n", "\r", "\u{b}", "\u{c}")
+  ending = each("]]", "в]]", "в", "[[=в]]")
+  expect passages("[[а\nа]]\n[[=а]] [[=б{line_break}{ending}\nа") fails Mistake { line: 3, .. }
+}
+
 table Symbol | text: Str {
   letter     | "а"
   space      | " "

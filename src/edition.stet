@@ -1,7 +1,7 @@
 // What one audience may see of the library. Pages are made from an Edition alone, so teachers'
 // material can't even affect the students' word groups, ranks or page numbers.
 import unicode
-import ./audience { Audience, Passage }
+import ./audience { Audience, Passage, line_breaks }
 import ./catalog { Card }
 import ./mistake { Mistake }
 
@@ -40,8 +40,6 @@ pub fn Edition.new(library: [Book], readers: Audience) -> Edition {
 fn without_marked_passages(book: Book) -> Book {
   Book { card: book.card, passages: book.passages.filter(passage => passage.audience == :students) }
 }
-
-const line_breaks = ascii_set("\n\r\u{b}\u{c}")
 
 pub table Level | prefix: Str {
   chapter       | "# "
@@ -110,7 +108,7 @@ pub fn check_headings(passages: [Passage]) {
 // Whether a passage's line starts a line of the file, with at most an opening [[ before it.
 fn starts_line(passages: [Passage], at: Size, number: Size) -> Bool {
   if number > 0 or at == 0 { return true }
-  if passages[at].audience is :students { return false }
+  if passages[at].audience is :students or passages[at].is_answer { return false }
 
   // An empty passage is at the top of the file, or else between a ]] and a [[.
   last_byte = passages[at - 1].text.bytes.last() else return at == 1

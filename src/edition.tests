@@ -36,8 +36,12 @@ test "any other line with a # is ordinary text" {
 }
 
 test "an empty heading is refused, with its line" {
-  empty = each("# ", "##  \r", "# \u{a0}\u{200b}", "## [[Хариу]]", "[[# ]] а")
+  empty = each("# ", "##  \r", "# \u{a0}\u{200b}", "## [[Хариу]]", "[[# ]] а", "# [[=5]]")
   expect parsed("# а\r\n[[б\n]]\n{empty}\nв") fails Mistake { line: 4, .. }
+}
+
+test "an answer isn't a heading, even an empty one" {
+  check_headings(fixtures.book("Ном", "[[=# ]]\n[[=## ]]").passages)
 }
 
 table Piece       | text: Str {

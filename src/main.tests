@@ -531,3 +531,18 @@ test "students who look up ус are led to the chapter and the lesson that teach
     ]
   })
 }
+
+test "an answer that doesn't close on its line is refused, whoever its book is for" with scenarios {
+  with_library(() => {
+    (path, text, line) = each(
+      ("in/a.txt", "1 + 1 = [[=2]]\n2 + 2 = [[=4\n]]\n", 2),
+      ("in/b.txt", "[[Нэг\nхоёр]]\n[[=3\n4]]\n", 3),
+    )
+
+    write_file("in/a.txt", "1 + 1 = [[=2]]\n")
+    write_file(path, text)
+    expect run_command(each("in out", "in --outline students"))
+      == refusal("{path}, line {line}: this answer has to close with ]] on the line where it opens")
+    expect read_file("out/index.html") is none
+  })
+}
