@@ -20,25 +20,62 @@ spec fn is_only_for_students(book: Book) -> Bool {
 pub fn Edition.new(library: [Book], readers: Audience) -> Edition {
   claim result.readers == readers
   claim if readers == :students {
-    result.books == library.filter(book => book.card.audience == :students).map(book => Book {
-      card: book.card,
-      passages: book.passages.filter(passage => passage.audience == :students),
-    })
+    result.books == library.filter(book => book.card.audience == :students).map(for_students)
   }
 
-  claim if readers == :teachers { result.books == library }
+  claim if readers == :teachers { result.books == library.map(for_teachers) }
 
-  books: List<Book> = match readers {
-    :students =>
-      library.filter(book => book.card.audience == :students).map(without_marked_passages)
-    :teachers => library
+  books = match readers {
+    :students => library.filter(book => book.card.audience == :students).map(for_students)
+    :teachers => library.map(for_teachers)
   }
 
   Edition { readers, books }
 }
 
-fn without_marked_passages(book: Book) -> Book {
-  Book { card: book.card, passages: book.passages.filter(passage => passage.audience == :students) }
+const blank = Passage { audience: :students, text: "_____", is_answer: true }
+
+fn for_students(book: Book) -> Book {
+  shown = book.passages
+    .map(passage => if passage.is_answer { blank } else { passage })
+    .filter(passage => passage.audience == :students)
+  Book { card: book.card, passages: join_answers(shown) }
+}
+
+fn for_teachers(book: Book) -> Book {
+  shown = book.passages.map(passage => if passage.is_answer { bracketed(passage) } else { passage })
+  Book { card: book.card, passages: join_answers(shown) }
+}
+
+fn bracketed(answer: Passage) -> Passage {
+  Passage { ..answer, text: "[{unicode.trim(answer.text)}]" }
+}
+
+// Makes one passage of each answer and the text around it, as if it had been typed that way. That
+// keeps the audience of its first part, even with the teachers' answers in it.
+fn join_answers(shown: [Passage]) -> List<Passage> {
+  var joined = List<Passage>()
+  for at, passage in shown {
+    if runs_on(shown, at) {
+      joined[joined.size - 1].text.add(passage.text)
+    } else {
+      joined.push(Passage { ..passage, is_answer: false })
+    }
+  }
+
+  joined
+}
+
+// Whether a passage goes on from the one before it. A heading ends even at an answer's mark.
+fn runs_on(shown: [Passage], at: Size) -> Bool {
+  if at == 0 { return false }
+  shown[at - 1].is_answer or (shown[at].is_answer and not ends_in_heading(shown, at - 1))
+}
+
+fn ends_in_heading(passages: [Passage], at: Size) -> Bool {
+  own_lines = lines(passages[at].text)
+  last = own_lines.size - 1
+  parse_line(own_lines[last], starts_line(passages, at, last)).is_heading()
 }
 
 pub table Level | prefix: Str {
@@ -57,8 +94,8 @@ spec fn Paragraph.keeps(self, line: Str) -> Bool {
   line.strip_prefix(level.prefix) is some(rest) and @text == unicode.trim(rest)
 }
 
-// Each line is a paragraph. None spans a mark, or the text on either side of a teachers' passage
-// would join into words and excerpts that aren't in the book.
+// Each line is a paragraph. None spans two passages, or the text on either side of a teachers'
+// passage would join into words and excerpts that aren't in the book.
 pub fn Book.paragraphs(self) -> List<Paragraph> {
   claim every paragraph in result {
     any passage in @passages { passage.text.contains(paragraph.text) }

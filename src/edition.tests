@@ -44,31 +44,77 @@ test "an answer isn't a heading, even an empty one" {
   check_headings(fixtures.book("Ном", "[[=# ]]\n[[=## ]]").passages)
 }
 
+// The paragraphs that students get, and then those that teachers get.
+fn editions(text: Str) -> List<Text> {
+  library = [fixtures.book("Ном", text)]
+  Audience.all.map(readers => described(Edition(library, readers).books[0]).join("|"))
+}
+
+test "an answer stays in its sentence, as a blank or in brackets" {
+  expect editions("Ус [[=зуун]] хэмд буцална.")
+    == ["Ус _____ хэмд буцална.", "Ус [зуун] хэмд буцална."]
+  expect editions("сур[[=гуу]]ль") == ["сур_____ль", "сур[гуу]ль"]
+  expect editions("[[=1]][[=0]] [[=]]\n [[=\t\u{a0}1  2 ]] ")
+    == ["__________ _____|_____", "[1][0] []|[1  2]"]
+  expect editions("а [[== [б] ]] в") == ["а _____ в", "а [= [б]] в"]
+}
+
+test "any other teachers' passage still ends the paragraph" {
+  expect editions("6 [[=7]] [[8]] 9 [[ =5]] 10") == ["6 _____|9|10", "6 [7]|8|9|=5|10"]
+  expect editions("[[=1]][[# а]][[=2]]") == ["_____|_____", "[1]|# а|[2]"]
+}
+
+test "an answer ends a heading, and is never one" {
+  expect editions("## 2 [[=3]] + [[=4]]\n# а")
+    == ["lesson:2|_____ + _____|chapter:а", "lesson:2|[3] + [4]|chapter:а"]
+  expect editions("[[=# 5]]# 6\n#[[= 7]]") == ["_____# 6|#_____", "[# 5]# 6|#[7]"]
+  expect editions("[[а]]# б [[=в]]") == ["# б _____", "а|# б [в]"]
+}
+
 table Piece       | text: Str {
   letter          | "а"
   space           | " "
   hash            | "#"
+  equals          | "="
   chapter         | "# "
   lesson          | "## "
   line            | "\n"
   carriage_return | "\r"
 }
 
-// The ticket's rule, applied to whole lines of the file.
+// The line as it would be typed with no answers in it. One that ends a heading starts a new line.
+fn typed_out(line: Str, starts_marked: Bool, readers: Audience) -> Text {
+  parts = line.split_text("[[=")
+  var typed = "{parts[0]}"
+  is_heading = parts[0].starts_with("# ") or parts[0].starts_with("## ")
+  if is_heading and not starts_marked and not parts[0].contains("[[") { typed.add("\n") }
+  for part in parts[1..] {
+    (answer, some(after)) = part.cut_text("]]") else panic("an answer closes on its line")
+
+    // Round brackets can't run into a mark.
+    typed.add(if readers is :students { "_____{after}" } else { "({answer.trim()}){after}" })
+  }
+
+  typed
+}
+
+// The tickets' rules, applied to whole lines of the file.
 fn plainly_parsed(text: Str, readers: Audience) -> List<Text> {
   var found = List<Text>(), is_marked = false
-  for line in text.replace("\r", "\n").split('\n') {
-    for at, part in line.replace("[[", "|").replace("]]", "|").split_text("|") {
-      if at > 0 { is_marked = not is_marked }
-      if part.trim() == "" or (is_marked and readers is :students) { continue }
+  for written in text.replace("\r", "\n").split('\n') {
+    for line in typed_out(written, is_marked, readers).split_text("\n") {
+      for at, part in line.replace("[[", "|").replace("]]", "|").split_text("|") {
+        if at > 0 { is_marked = not is_marked }
+        if part.trim() == "" or (is_marked and readers is :students) { continue }
 
-      is_first = at == if line.starts_with("[[") { 1 } else { 0 }
-      if is_first and part.starts_with("# ") {
-        found.push("chapter:{part[2..].trim()}")
-      } else if is_first and part.starts_with("## ") {
-        found.push("lesson:{part[3..].trim()}")
-      } else {
-        found.push(part.trim())
+        is_first = at == if line.starts_with("[[") { 1 } else { 0 }
+        if is_first and part.starts_with("# ") {
+          found.push("chapter:{part[2..].trim()}")
+        } else if is_first and part.starts_with("## ") {
+          found.push("lesson:{part[3..].trim()}")
+        } else {
+          found.push(part.trim().replace("(", "[").replace(")", "]"))
+        }
       }
     }
   }
@@ -76,13 +122,28 @@ fn plainly_parsed(text: Str, readers: Audience) -> List<Text> {
   found
 }
 
-test "each edition has the headings that a plain reading finds" (
-  drawn: List<(List<Piece>, List<Piece>?)>,
+fn spelled(pieces: [Piece]) -> Text { pieces.map(piece => piece.text).join("") }
+
+test "each edition has the headings and the answers that a plain reading finds" (
+  drawn: List<(List<Piece>, List<Piece>?, Bool)>,
 ) {
-  var text = ""
-  for (shown, marked) in drawn {
-    text.add(shown.map(piece => piece.text).join(""))
-    if marked is some(hidden) { text.add("[[{hidden.map(piece => piece.text).join("")}]]") }
+  var text = "", has_open_answer = false
+  for (shown, marked, is_answer) in drawn {
+    text.add(spelled(shown))
+    hidden = spelled(marked else continue)
+    if is_answer {
+      text.add("[[={hidden.replace("\r", "").replace("\n", "")}]]")
+    } else {
+      text.add("[[{hidden}]]")
+      if hidden.starts_with("=") and (hidden.has('\n') or hidden.has('\r')) {
+        has_open_answer = true
+      }
+    }
+  }
+
+  if has_open_answer {
+    expect fixtures.book("Ном", text) fails Mistake { .. }
+    return
   }
 
   book = fixtures.book("Ном", text)

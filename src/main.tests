@@ -546,3 +546,82 @@ test "an answer that doesn't close on its line is refused, whoever its book is f
     expect read_file("out/index.html") is none
   })
 }
+
+fn with_exercise(text: Str, scene: fn()) {
+  with_textbooks(() => {
+    write_file(
+      "in/books.csv",
+      """
+        file,title,author,subjects,grades,audience
+        a.txt,Дасгал,,Математик,2,students
+        """,
+    )
+    write_file("in/a.txt", text)
+    scene()
+  })
+}
+
+fn files_in(folder: Str) -> Map<Text, List<u8>> {
+  var files = all_files()
+  files.retain((path, _) => path.starts_with("{folder}/"))
+  files
+}
+
+test "a row of sums has blanks for students, whatever its answers say" with scenarios {
+  with_exercise("Бодлого бод.\n2 + 3 = [[=5]], 4 + 4 = [[=8]].\nДууслаа.\n", () => {
+    expect run_command("in out --teachers staff") == printed("""
+      out: 1 book for students on 7 pages (4,678 bytes, largest 1,023)
+      staff: 1 book for teachers on 7 pages (4,947 bytes, largest 1,062)
+      """)
+    expect file_has("out/books/0/0-1.html", "<p id='p1'>2 + 3 = _____, 4 + 4 = _____.</p>")
+    expect file_has("staff/books/0/0-1.html", "<p id='p1'>2 + 3 = [5], 4 + 4 = [8].</p>")
+
+    first_pages = files_in("out")
+    write_file(
+      "in/a.txt",
+      "Бодлого бод.\n2 + 3 = [[=хоёр дээр гурвыг нэмбэл тав]], 4 + 4 = [[=]].\nДууслаа.\n",
+    )
+    expect run_command("in out")
+      == printed("out: 1 book for students on 7 pages (4,678 bytes, largest 1,023)")
+    expect files_in("out") == first_pages
+  })
+}
+
+test "answers can stand alone, side by side, and next to headings and other marks" with scenarios {
+  text = "[[=1]] + 1 = 2\r\n  [[= 12 ]]  \r\n3 [[=<]] 4\r\n[[=1]][[=0]] [[=]]\r\n"
+    + "6 [[=7]] [[8]] 9 [[ =5]] 10\r\n## 2 [[=3]] + 4\r\n[[=# 5]]# 6"
+  with_exercise(text, () => {
+    expect run_command("in out --teachers staff") == printed("""
+      out: 1 book for students on 5 pages (3,285 bytes, largest 825)
+      staff: 1 book for teachers on 5 pages (3,504 bytes, largest 888)
+      """)
+    expect file_has("staff/books/0/0-1.html", ">3 [&lt;] 4</p>")
+  })
+}
+
+test "a long row of sums is cut as if it had been typed that way" with scenarios {
+  sums = List.filled_by(80, at => "{at + 1} + {at + 1} = [[={2 * (at + 1)}]]").join("; ")
+  with_exercise("Бод.\n{sums}.\n", () => {
+    expect run_command("in out --teachers staff --max-bytes 1500") == printed("""
+      out: 1 book for students on 8 pages (6,226 bytes, largest 1,419)
+      staff: 1 book for teachers on 8 pages (6,485 bytes, largest 1,420)
+      """)
+
+    with_answers = files_in("staff")
+    write_file("in/a.txt", "Бод.\n{sums.replace("[[=", "[").replace("]]", "]")}.\n")
+    expect run_command("in out --teachers staff --max-bytes 1500").exit_code == 0
+    expect files_in("staff") == with_answers
+  })
+}
+
+test "an answer's marks separate words, and only teachers have its own" with scenarios {
+  text = "# Ус\nУс [[=зуун]] хэмд буцална.\n## Үг [[=нөх]] бич\nсур[[=гуу]]ль\n[[=# Хариу]]\n"
+  with_exercise(text, () => {
+    expect run_command("in --outline students") == printed("Дасгал\n  Ус (4)\n    Үг (4)")
+    expect run_command("in --outline teachers") == printed("Дасгал\n  Ус (5)\n    Үг (7)")
+
+    expect run_command("in out --teachers staff").exit_code == 0
+    expect file_has("out/words/0/0-1.html", "<q>Ус _____ <b>хэмд</b> буцална.</q>")
+    expect file_has("staff/words/0/0-1.html", "<q>Ус [<b>зуун</b>] хэмд буцална.</q>")
+  })
+}
