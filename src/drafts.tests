@@ -63,8 +63,11 @@ pub table Heading | text: Str {
   lesson          | "## "
 }
 
-// A token with a heading starts a new line, if its draft has headings.
-pub data Token { heading: Heading?, word: Word, is_marked: Bool, gap: Gap }
+pub type Mark = passage | answer
+
+// A token with a heading starts a new line, if its draft has headings. In an answer, the # signs
+// are only text.
+pub data Token { heading: Heading?, word: Word, mark: Mark?, gap: Gap }
 
 pub data Draft {
   readers: Audience,
@@ -111,14 +114,19 @@ fn Draft.text(self, secret: Str) -> Text {
   for token in @tokens {
     if @prefix(token) != "" { text.add("\n") }
     written = "{@prefix(token)}{token.word.written()}"
-    text.add(if token.is_marked { "[[{written}{secret}]]" } else { written })
+    text.add(match token.mark {
+      none => written
+      some(:passage) => "[[{written}{secret}]]"
+      some(:answer) => "[[={written}{secret.replace("\n", " ")}]]"
+    })
+
     text.add(token.gap.text)
   }
 
   text
 }
 
-// `secret` is added to each marked passage.
+// `secret` is added to each marked passage, and on one line to each answer.
 pub fn books_of(library: [Draft], secret: Str = "") -> List<Book> {
   List.filled_by(library.size, at => Book {
     card: library[at].card(at),
@@ -138,21 +146,27 @@ pub data Seen {
   written: List<Text>,
 }
 
-fn Token.is_for(self, readers: Audience) -> Bool { not @is_marked or readers is :teachers }
+fn Token.is_for(self, readers: Audience) -> Bool { @mark is none or readers is :teachers }
 
 fn Draft.lines(self, readers: Audience) -> List<Line> {
-  blank = Line { heading: none, text: "", forms: [] }
-  var lines: List<Line> = [blank]
+  empty = Line { heading: none, text: "", forms: [] }
+  var lines: List<Line> = [empty]
   for token in @tokens {
-    if token.is_marked or @prefix(token) != "" { lines.push(blank) }
-    if token.is_for(readers) {
-      edit line = lines[lines.size - 1]
+    ends_heading = token.mark == :answer and lines[lines.size - 1].heading is not none
+    if token.mark == :passage or ends_heading or @prefix(token) != "" { lines.push(empty) }
+
+    edit line = lines[lines.size - 1]
+    if token.is_for(readers) { line.forms.push(token.word.form()) }
+    if token.mark == :answer {
+      line.text.add(
+        if readers is :students { "_____" } else { "[{@prefix(token)}{token.word.written()}]" }
+      )
+    } else if token.is_for(readers) {
       if @prefix(token) != "" { line.heading = token.heading }
       line.text.add(token.word.written())
-      line.forms.push(token.word.form())
     }
 
-    if token.is_marked or token.gap is :line { lines.push(blank) }
+    if token.mark == :passage or token.gap is :line { lines.push(empty) }
     lines[lines.size - 1].text.add(token.gap.text)
   }
 
@@ -188,6 +202,14 @@ fn random_word(edit rng: random.Rng) -> Word {
   }
 }
 
+fn random_mark(edit rng: random.Rng) -> Mark? {
+  match rng.below(200) {
+    0 => :passage
+    1..=10 => :answer
+    else => none
+  }
+}
+
 pub fn random_draft(
   edit rng: random.Rng,
   readers: Audience,
@@ -204,7 +226,7 @@ pub fn random_draft(
     tokens: List.filled_by(word_count, _ => Token {
       heading: if has_headings and rng.below(12) == 0 { pick(edit rng, Heading.all) } else { none },
       word: random_word(edit rng),
-      is_marked: rng.below(200) == 0,
+      mark: random_mark(edit rng),
       gap: pick(edit rng, gaps),
     }),
   }

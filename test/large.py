@@ -1,7 +1,8 @@
 #!/usr/bin/env python3
 """Builds a made-up library with $PROGRAM, and follows every link on the real disk.
 
-The optional argument is the number of books, each of about 200 KB. Every other one has headings.
+The optional argument is the number of books, each of about 200 KB. Every other one has headings,
+and every third has an answer in each paragraph.
 """
 import itertools
 import os
@@ -35,6 +36,8 @@ def write_library(book_count):
         words = rng.choices(forms, cum_weights=weights, k=13000)
         used.update(words)
         paragraphs = [" ".join(words[at : at + 50]) for at in range(0, len(words), 50)]
+        if book % 3 == 2:
+            paragraphs = [paragraph.replace(" ", " [[=secret]] ", 1) for paragraph in paragraphs]
         if book % 2 == 1:
             for at in range(1, len(paragraphs), 4):
                 heading = ("# " if at % 20 == 1 else "## ") + " ".join(words[at : at + 3])
@@ -65,6 +68,10 @@ def crawl(folder):
     return reached, listed
 
 
+def count_in_books(folder, text):
+    return sum(page.read_bytes().count(text) for page in Path(folder, "books").rglob("*.html"))
+
+
 used = write_library(int(sys.argv[1]) if len(sys.argv) > 1 else 40)
 subprocess.run([os.environ["PROGRAM"], "library", "out", "--teachers", "staff"], check=True)
 for folder, words in [("out", used), ("staff", used | {"secret"})]:
@@ -72,3 +79,5 @@ for folder, words in [("out", used), ("staff", used | {"secret"})]:
     assert sorted(listed) == sorted(words), "each word should be listed exactly once"
     assert reached == {page.relative_to(folder).as_posix() for page in Path(folder).rglob("*.html")}
 assert "secret" in Path("staff/index.html").read_text(encoding="utf-8")
+answers = sum(text.read_bytes().count(b"[[=") for text in Path("library").iterdir())
+assert count_in_books("out", b" _____ ") == count_in_books("staff", b" [secret] ") == answers
