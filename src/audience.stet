@@ -18,6 +18,15 @@ spec fn as_written(passage: Passage) -> [u8] {
 
 spec fn has_no_mark(text: Str) -> Bool { not text.contains("[[") and not text.contains("]]") }
 
+// A passage that opens with [[= is an answer, and an answer is all on one line.
+spec fn is_told_apart(passage: Passage) -> Bool {
+  if passage.is_answer {
+    passage.audience == :teachers and every byte in passage.text.bytes { not line_breaks.has(byte) }
+  } else {
+    passage.audience == :students or passage.text.bytes.first() != '='
+  }
+}
+
 // Divides a text at its marks. Marks that don't pair up, or that have a third bracket against them,
 // are refused, since a guess at what was meant could show students the answers.
 pub fn passages(text: Str) -> List<Passage> {
@@ -29,6 +38,10 @@ pub fn passages(text: Str) -> List<Passage> {
     every passage in result { has_no_mark(passage.text) }
   }
 
+  claim if succeeds {
+    every passage in result { is_told_apart(passage) }
+  }
+
   for run in ["[[[", "]]]"] {
     if text.contains(run) { fail unclear(text, run) }
   }
@@ -37,6 +50,7 @@ pub fn passages(text: Str) -> List<Passage> {
   loop {
     invariant found.flat_map(passage => as_written(passage)) + rest.bytes == text.bytes
     invariant every passage in found { has_no_mark(passage.text) }
+    invariant every passage in found { is_told_apart(passage) }
 
     (shown, after_opening) = rest.cut_text("[[")
     if shown.contains("]]") { fail unpaired(text, rest, "]]") }

@@ -33,17 +33,78 @@ pub fn Edition.new(library: [Book], readers: Audience) -> Edition {
   Edition { readers, books }
 }
 
+spec fn all_text(passages: [Passage]) -> [u8] { passages.flat_map(passage => passage.text.bytes) }
+
+spec fn has_no_answer(passages: [Passage]) -> Bool {
+  every passage in passages { not passage.is_answer }
+}
+
+spec fn students_get(passage: Passage) -> [u8] {
+  if passage.is_answer { return "_____".bytes }
+  if passage.audience == :students { passage.text.bytes } else { [] }
+}
+
+spec fn teachers_get(passage: Passage) -> [u8] {
+  if passage.is_answer {
+    "[".bytes + unicode.trim(passage.text).bytes + "]".bytes
+  } else {
+    passage.text.bytes
+  }
+}
+
 const blank = Passage { audience: :students, text: "_____", is_answer: true }
 
 fn for_students(book: Book) -> Book {
-  shown = book.passages
-    .map(passage => if passage.is_answer { blank } else { passage })
-    .filter(passage => passage.audience == :students)
+  claim result.card == book.card
+  claim all_text(result.passages) == book.passages.flat_map(passage => students_get(passage))
+  claim if has_no_answer(book.passages) {
+    result.passages == book.passages.filter(passage => passage.audience == :students)
+  }
+
+  blanked = book.passages.map(passage => if passage.is_answer { blank } else { passage })
+  shown = blanked.filter(passage => passage.audience == :students)
+  proof flat_map_same(
+    book.passages,
+    passage => students_get(passage),
+    blanked,
+    passage => students_get(passage),
+  )
+  proof filter_flat_map(
+    blanked,
+    passage => passage.audience == :students,
+    passage => students_get(passage),
+  )
+  proof flat_map_same(shown, passage => students_get(passage), shown, passage => passage.text.bytes)
   Book { card: book.card, passages: join_answers(shown) }
 }
 
+// Whether the books are the same, but for what their answers say.
+spec fn Book.differs_only_in_answers(self, other: Book) -> Bool {
+  @card == other.card and @passages.size == other.passages.size and every at, passage in @passages {
+    passage == other.passages[at] or (passage.is_answer and other.passages[at].is_answer)
+  }
+}
+
+// What an answer says, and how long it is, make no difference to students.
+pub proof fn students_cannot_tell(one: Book, other: Book) {
+  require one.differs_only_in_answers(other)
+  claim if for_students(one) returns first {
+    if for_students(other) returns second { first == second }
+  }
+}
+
 fn for_teachers(book: Book) -> Book {
+  claim result.card == book.card
+  claim all_text(result.passages) == book.passages.flat_map(passage => teachers_get(passage))
+  claim if has_no_answer(book.passages) { result == book }
+
   shown = book.passages.map(passage => if passage.is_answer { bracketed(passage) } else { passage })
+  proof flat_map_same(
+    book.passages,
+    passage => teachers_get(passage),
+    shown,
+    passage => passage.text.bytes,
+  )
   Book { card: book.card, passages: join_answers(shown) }
 }
 
@@ -51,11 +112,32 @@ fn bracketed(answer: Passage) -> Passage {
   Passage { ..answer, text: "[{unicode.trim(answer.text)}]" }
 }
 
-// Makes one passage of each answer and the text around it, as if it had been typed that way. That
-// keeps the audience of its first part, even with the teachers' answers in it.
+// Makes one passage of each answer and the text around it, as if it had been typed that way. It
+// keeps its first part's audience, which then only says whether a [[ opened it.
 fn join_answers(shown: [Passage]) -> List<Passage> {
+  claim all_text(result) == all_text(shown)
+  claim if has_no_answer(shown) { result == shown }
+  claim every passage in result {
+    any part in shown { part.audience == passage.audience }
+  }
+
+  // Text is never joined across a teachers' passage.
+  claim every at in 1..shown.size {
+    shown[at - 1].is_answer
+      or shown[at].is_answer
+      or any count in 0..result.size { all_text(result[..count]) == all_text(shown[..at]) }
+  }
+
   var joined = List<Passage>()
   for at, passage in shown {
+    invariant all_text(joined) == all_text(shown[..at])
+    invariant if has_no_answer(shown) { joined == shown[..at] }
+    invariant every done in 1..at {
+      shown[done - 1].is_answer
+        or shown[done].is_answer
+        or any count in 0..joined.size { all_text(joined[..count]) == all_text(shown[..done]) }
+    }
+
     if runs_on(shown, at) {
       joined[joined.size - 1].text.add(passage.text)
     } else {
@@ -94,6 +176,14 @@ spec fn Paragraph.keeps(self, line: Str) -> Bool {
   line.strip_prefix(level.prefix) is some(rest) and @text == unicode.trim(rest)
 }
 
+spec fn filled_lines(passages: [Passage]) -> [Str] {
+  passages.flat_map(passage => lines(passage.text).filter(line => not line.is_blank()))
+}
+
+spec fn keep_in_order(paragraphs: [Paragraph], filled: [Str]) -> Bool {
+  paragraphs.size == filled.size and every at, line in filled { paragraphs[at].keeps(line) }
+}
+
 // Each line is a paragraph. None spans two passages, or the text on either side of a teachers'
 // passage would join into words and excerpts that aren't in the book.
 pub fn Book.paragraphs(self) -> List<Paragraph> {
@@ -112,9 +202,20 @@ pub fn Book.paragraphs(self) -> List<Paragraph> {
     }
   }
 
+  // No line is repeated or out of order.
+  claim keep_in_order(result, filled_lines(@passages))
+
   var found = List<Paragraph>()
   for at, passage in @passages {
+    invariant keep_in_order(found, filled_lines(@passages[..at]))
+
     for number, line in lines(passage.text) {
+      invariant keep_in_order(
+        found,
+        filled_lines(@passages[..at])
+          + lines(passage.text)[..number].filter(each => not each.is_blank()),
+      )
+
       if not line.is_blank() {
         found.push(parse_line(line, starts_line(@passages, at, number)))
       }
