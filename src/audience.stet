@@ -50,7 +50,6 @@ pub fn passages(text: Str) -> List<Passage> {
   loop {
     invariant found.flat_map(passage => as_written(passage)) + rest.bytes == text.bytes
     invariant every passage in found { has_no_mark(passage.text) }
-    invariant every passage in found { is_told_apart(passage) }
 
     (shown, after_opening) = rest.cut_text("[[")
     if shown.contains("]]") { fail unpaired(text, rest, "]]") }

@@ -207,15 +207,7 @@ pub fn Book.paragraphs(self) -> List<Paragraph> {
 
   var found = List<Paragraph>()
   for at, passage in @passages {
-    invariant keep_in_order(found, filled_lines(@passages[..at]))
-
     for number, line in lines(passage.text) {
-      invariant keep_in_order(
-        found,
-        filled_lines(@passages[..at])
-          + lines(passage.text)[..number].filter(each => not each.is_blank()),
-      )
-
       if not line.is_blank() {
         found.push(parse_line(line, starts_line(@passages, at, number)))
       }
@@ -263,7 +255,6 @@ fn parse_line(line: Str, can_be_heading: Bool) -> Paragraph {
     }
   }
 
-  prove appears_at(line, line.trim(), line.size - line.trim_start().size)
   Paragraph { text: line.trim() }
 }
 

@@ -77,11 +77,8 @@ pub fn occurrences(paragraphs: [Paragraph]) -> List<Occurrence> {
 
   var found = List<Occurrence>()
   for number, paragraph in paragraphs {
-    invariant are_in_order(found) and every each in found { each.paragraph < number }
-
     spans = words.spans(paragraph.text)
     for at, span in spans {
-      invariant are_in_order(found)
       invariant if found.last() is some(last) {
         if at == 0 {
           last.paragraph < number

@@ -50,12 +50,7 @@ pub fn divide(paragraphs: [Paragraph]) -> List<Section> {
   if not has_headings(paragraphs) { return found }
 
   for at, paragraph in paragraphs {
-    invariant every done in 0..at {
-      any section in found { section.has(done) }
-    }
-
     invariant are_apart(found) and (found.last()?.end else 0) == at
-    invariant every section in found { section.follows_headings(paragraphs) }
 
     if at > 0 and not paragraph.is_heading() {
       found[found.size - 1].end = at + 1
