@@ -11,6 +11,8 @@
 
 ## Дасгал [[арван минут]]
 Агаарт ус бий юу?
+Ус [[=зуун]] хэмд буцална.
+Усны уур [[=үүл]] болж, түүнээс [[=бороо]] орно.
 
 [[## Багшид
 Хүйтэн шилэнд дусал тогтохыг үзүүл.]]
