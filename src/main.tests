@@ -614,6 +614,16 @@ test "a long row of sums is cut as if it had been typed that way" with scenarios
   })
 }
 
+test "so is a row of blanks with no spaces, even if a page then ends inside one" with scenarios {
+  with_exercise("[[=1]],".repeat(400), () => {
+    expect run_command("in out --max-bytes 1500").exit_code == 0
+    with_answers = files_in("out")
+    write_file("in/a.txt", "_____,".repeat(400))
+    expect run_command("in out --max-bytes 1500").exit_code == 0
+    expect files_in("out") == with_answers
+  })
+}
+
 test "an answer's marks separate words, and only teachers have its own" with scenarios {
   text = "# Ус\nУс [[=зуун]] хэмд буцална.\n## Үг [[=нөх]] бич\nсур[[=гуу]]ль\n[[=# Хариу]]\n"
   with_exercise(text, () => {
