@@ -635,3 +635,47 @@ test "an answer's marks separate words, and only teachers have its own" with sce
     expect file_has("staff/words/0/0-1.html", "<q>Ус [<b>зуун</b>] хэмд буцална.</q>")
   })
 }
+
+const line_break_message = "a cell can't have a line break in it: look for a stray \" in this row"
+
+test "ditto marks in the catalog can't give students a teachers' book" with scenarios {
+  with_textbooks(() => {
+    write_file(
+      "in/books.csv",
+      """
+        file,title,author,subjects,grades,audience
+        nature.txt,Байгаль 5,Б. Бат,Байгаль,5,students
+        key.txt,Шалгалтын түлхүүр,",Байгаль,5,teachers
+        tale.txt,Усны эргэлт,",Байгаль,5,students
+        """,
+    )
+    expect run_command("in out") == refusal("in/books.csv, line 3: {line_break_message}")
+    expect read_file("out/index.html") is none
+  })
+}
+
+test "nor hide a row of the table of forms, even in a column that isn't read" with scenarios {
+  with_library(() => {
+    write_file(
+      "in/forms.csv",
+      "kind;form;base;note\r\nending;ын;;тийн ялгал\r\nending;ыг;;\"\r\nending;аас;;\"\r\n",
+    )
+    expect run_command("in --outline students")
+      == refusal("in/forms.csv, line 3: {line_break_message}")
+  })
+}
+
+test "a cell can have quoted commas and doubled quotes" with scenarios {
+  with_exercise("Ном, номын, номыг.\n", () => {
+    write_file("in/forms.csv", "kind,form,base\nending,-ын,\nending, ыг ,\n")
+    write_file(
+      "in/books.csv",
+      """
+        file,title,author,subjects,grades,audience
+        a.txt,"Ном, ""дэвтэр""\","Б. Бат, Д. Сүх",Хэл,2,students
+        """,
+    )
+    expect run_command("in out")
+      == printed("out: 1 book for students on 6 pages (3,884 bytes, largest 703)")
+  })
+}
