@@ -14,6 +14,7 @@
 8. A section that's listed for a word has it as often as it says, and its link lands on the word.
 9. Each answer has one blank in the students' book, where the answer stood, and the text around it is all there, in order.
 10. What an answer says, and how long it is, make no difference to the students' pages.
+11. Each row of a table is one line, so no book takes its audience from another.
 
 ## Answers
 - A teachers' passage that opens with `[[=` is an answer. Students get `_____` in its place. Teachers get it in single square brackets, without that `=` or spaces of any kind at its ends, and `[]` if it's empty.
@@ -47,6 +48,7 @@
 - A mark for teachers, other than an answer's, ends the paragraph in both editions.
 - Subjects that differ only in case share a shelf. A grade is any whole number from 0, and ranges such as 3-5 are refused.
 - A table needs its header line, even if it has no rows.
+- A cell with a line break of any kind is refused, with the line where its row starts. That includes the header, columns that aren't read, and rows that are otherwise blank.
 - A file can be listed only once. It has to be inside the library folder, and links there aren't followed.
 - `edition.txt` in a built folder says who it's for, and lists its pages. It isn't a page, so the byte limit doesn't apply to it. A build for the other audience is refused there, and so is any build if the list is missing.
 - Empty folders, `.DS_Store`, `Thumbs.db` and `desktop.ini` go with the old pages.

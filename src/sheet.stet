@@ -1,5 +1,6 @@
 // Reads the tables that the librarian saves from a spreadsheet.
 import csv
+import ./audience { line_breaks }
 import ./mistake { Mistake }
 
 // Returns each row with its line number. Spreadsheets separate cells by commas or by semicolons,
@@ -16,6 +17,10 @@ pub fn rows<T: csv.Csv + Owned>(text: Str) -> List<(Int, T)> {
 }
 
 fn decode<T: csv.Csv + Owned>(text: Str, separator: csv.Separator) -> List<(Int, T)> {
+  // The header is a row too, but `named_reader` reads it unchecked.
+  var header = csv.reader(text, separator)
+  _ = next_row(edit header)
+
   var reader = csv.named_reader(text, separator), decoded = List<(Int, T)>()
   reader.rename_columns(name => name.trim().lower_ascii())
 
@@ -25,10 +30,29 @@ fn decode<T: csv.Csv + Owned>(text: Str, separator: csv.Separator) -> List<(Int,
     fail Mistake { line: 1, message: "this line has to name the columns {columns.join(", ")}" }
   }
 
-  while reader.next() {
+  while next_row(edit reader) {
     if reader.row.all(cell => cell.is_blank()) { continue }
     decoded.push((reader.line, reader.decode<T>(csv.RecordOptions { trim_cells: true })))
   }
 
   decoded
+}
+
+// CSV allows a line break in a cell, but two stray quotes would then make one row of several, and
+// give a book another's audience.
+fn next_row(edit reader: csv.Reader) -> Bool {
+  has_row = reader.next() catch e {
+    if e.line > reader.line { fail broken_row(reader.line) }
+    fail e
+  }
+
+  if has_row and reader.row.any(cell => cell.find_in(line_breaks) is not none) {
+    fail broken_row(reader.line)
+  }
+
+  has_row
+}
+
+fn broken_row(line: Int) -> Mistake {
+  Mistake { line, message: "a cell can't have a line break in it: look for a stray \" in this row" }
 }

@@ -65,3 +65,7 @@ test "a line break in any cell is refused, with the line where its row starts" {
 
   expect refused_line(text) == line
 }
+
+test "the first mistake in a table is the one that's reported" {
+  expect refused_line("left,right\nа\n\",б\n\",в") == 2
+}
