@@ -679,3 +679,16 @@ test "a cell can have quoted commas and doubled quotes" with scenarios {
       == printed("out: 1 book for students on 6 pages (3,884 bytes, largest 703)")
   })
 }
+
+test "a form or a base with a number in it is refused" with scenarios {
+  with_exercise("Энэ ном 5-р ангид зориулагдсан. Модны өндөр 5 м.\n", () => {
+    (rows, line, cell) = each(
+      ("spelling,1-р,нэгдүгээр", 2, "1-р"),
+      ("spelling,м2,квадрат", 2, "м2"),
+      ("ending,-ны,\nspelling,квадрат,м²", 3, "м²"),
+    )
+
+    write_file("in/forms.csv", "kind,form,base\n{rows}\n")
+    expect run_command("in out") == refusal("in/forms.csv, line {line}: \"{cell}\" isn't one word")
+  })
+}
