@@ -101,3 +101,35 @@ test "a mistake in the table is reported with its line" {
     == "3: a word can't be both a spelling's form and a spelling's base"
   expect complaint("ending,ын,\nending,\"ын").starts_with("3: ")
 }
+
+table Edge       | text: Str | is_space: Bool {
+  space          | " "       | true
+  no_break_space | "\u{a0}"  | true
+  hyphen         | "-"       | false
+  dash           | "–"       | false
+  digit          | "1"       | false
+  superscript    | "²"       | false
+  apostrophe     | "'"       | false
+  full_stop      | "."       | false
+}
+
+fn around_word(before: [Edge], after: [Edge]) -> Text {
+  "{before.map(edge => edge.text).join("")}Ын{after.map(edge => edge.text).join("")}"
+}
+
+test "a cell is one word with only spaces around it, or a hyphen before an ending's form" {
+  edges: List<Edge?> = [none] + Edge.all.map(edge => some(edge))
+  before = [each(edges), each(edges)].filter_map(edge => edge)
+  after = [each(edges)].filter_map(edge => edge)
+  for row in ["Ending,@,", "ending,аа,@", "spelling,@,аа", "spelling,аа,@", "word,@,"] {
+    has_hyphen = row == "Ending,@," and before.last() == :hyphen
+    others = before[..before.size - Int(has_hyphen)] + after
+    rows = row.replace("@", around_word(before, after))
+    if others.all(edge => edge.is_space) {
+      expect Forms.parse("kind,form,base\n{rows}")
+        == Forms.parse("kind,form,base\n{row.replace("@", "ын")}")
+    } else {
+      expect complaint(rows).starts_with("2: ") and complaint(rows).ends_with("isn't one word")
+    }
+  }
+}
