@@ -49,6 +49,7 @@
 - Subjects that differ only in case share a shelf. A grade is any whole number from 0, and ranges such as 3-5 are refused.
 - A table needs its header line, even if it has no rows.
 - A cell with a line break of any kind is refused, with the line where its row starts. That includes the header, columns that aren't read, and rows that are otherwise blank.
+- A form or a base is one word, with nothing around it but spaces of any kind. Only an ending's form may start with a hyphen, and that's a single `-`, right against the word.
 - A file can be listed only once. It has to be inside the library folder, and links there aren't followed.
 - `edition.txt` in a built folder says who it's for, and lists its pages. It isn't a page, so the byte limit doesn't apply to it. A build for the other audience is refused there, and so is any build if the list is missing.
 - Empty folders, `.DS_Store`, `Thumbs.db` and `desktop.ini` go with the old pages.

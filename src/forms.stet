@@ -1,5 +1,6 @@
 // Groups the forms of a word under one headword, by the librarian's table of endings and spellings.
 import csv
+import unicode
 import ./mistake { Mistake }
 import ./sheet
 import ./words
@@ -29,9 +30,10 @@ pub fn Forms.parse(text: Str) -> Forms {
 
   var forms = Forms {}
   for (line, row) in sheet.rows<Row>(text) {
-    form = one_word(row.form, line)
+    kind = row.kind.lower_ascii()
+    form = one_word(row.form, line, allowed_prefix: if kind == "ending" { "-" } else { "" })
     base = row.base.map(cell => one_word(cell, line))
-    match (row.kind.lower_ascii(), base) {
+    match (kind, base) {
       ("ending", _) => forms.endings.push(Ending { letters: form, replacement: base else "" })
       ("spelling", some(usual)) => forms.add_spelling(form, usual, line)
       ("spelling", none) => fail Mistake { line, message: "a spelling needs a base" }
@@ -45,9 +47,10 @@ pub fn Forms.parse(text: Str) -> Forms {
   forms
 }
 
-fn one_word(cell: Str, line: Int) -> Text {
-  [word] = words.list(cell) else fail Mistake { line, message: "\"{cell}\" isn't one word" }
-  word
+fn one_word(cell: Str, line: Int, allowed_prefix: Str = "") -> Text {
+  written = unicode.trim(cell).trim_prefix(allowed_prefix)
+  if not words.is_one_word(written) { fail Mistake { line, message: "\"{cell}\" isn't one word" } }
+  words.normalize(written)
 }
 
 fn Forms.add_spelling(edit self, alternate: Str, usual: Str, line: Int) {

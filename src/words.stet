@@ -88,6 +88,8 @@ pub fn spans(text: Str) -> List<Span> {
   found
 }
 
+pub fn is_one_word(text: Str) -> Bool { spans(text) == [Span { start: 0, end: text.size }] }
+
 // The word as the index lists it: in lower case, with й and ё each as one character.
 pub fn normalize(word: Str) -> Text {
   var visible = ""
