@@ -13,6 +13,8 @@ const books_csv = """
   b.txt,Түлхүүр,,Заах арга,3,teachers
   """
 
+const catalog_header = "file,title,author,subjects,grades,audience\n"
+
 fn with_library(scene: fn()) {
   scenarios.run(
     main,
@@ -631,8 +633,8 @@ test "an answer's marks separate words, and only teachers have its own" with sce
     expect run_command("in --outline teachers") == printed("Дасгал\n  Ус (5)\n    Үг (7)")
 
     expect run_command("in out --teachers staff").exit_code == 0
-    expect file_has("out/words/0/0-1.html", "<q>Ус _____ <b>хэмд</b> буцална.</q>")
-    expect file_has("staff/words/0/0-1.html", "<q>Ус [<b>зуун</b>] хэмд буцална.</q>")
+    expect file_has("out/words/0/0-1.html", "<br>…<q><b>хэмд</b> буцална.</q></p>")
+    expect file_has("staff/words/0/0-1.html", "<br>…<q><b>зуун</b></q>…</p>")
   })
 }
 
@@ -690,5 +692,33 @@ test "a form or a base with a number in it is refused" with scenarios {
 
     write_file("in/forms.csv", "kind,form,base\n{rows}\n")
     expect run_command("in out") == refusal("in/forms.csv, line {line}: \"{cell}\" isn't one word")
+  })
+}
+
+// The excerpts on an edition's first page of words, with their dots.
+fn excerpts_in(folder: Str) -> List<Text> {
+  page = read_file("{folder}/words/0/0-1.html") else panic("it was built")
+  page.split_text("<br>")[1..].map(row => {
+    row.cut_text("</p>").0
+      .replace("<q>", "")
+      .replace("</q>", "")
+      .replace("<b>", "")
+      .replace("</b>", "")
+  })
+}
+
+test "an excerpt stops at an answer, but not at typed underscores or brackets" with scenarios {
+  with_exercise("Ус [[=зуун]] хэмд буцална.\nУс урсана.\nНар _____ [тод] гэрэлтэнэ.\n", () => {
+    write_file("in/books.csv", "{catalog_header}a.txt,Дасгал,,Хэл,2,students\n")
+    expect run_command("in out --teachers staff") == printed("""
+      out: 1 book for students on 11 pages (7,628 bytes, largest 1,779)
+      staff: 1 book for teachers on 12 pages (8,824 bytes, largest 1,982)
+      """)
+
+    common: List<Text> = ["…хэмд буцална.", "Нар _____ [тод] гэрэлтэнэ.", "Ус урсана."]
+    expect Set.of(excerpts_in("out")) == Set.of(common)
+    expect Set.of(excerpts_in("staff")) == Set.of(common + ["…зуун…"])
+    expect file_has("out/books/0/0-1.html", ">Ус _____ хэмд буцална.</p>")
+    expect file_has("staff/books/0/0-1.html", ">Ус [зуун] хэмд буцална.</p>")
   })
 }
