@@ -140,6 +140,7 @@ pub data Line { heading: Heading?, text: Text, forms: List<Text> }
 // What one audience should see of a draft. `written` has each of `forms` as it was typed.
 pub data Seen {
   card: Card,
+  file_text: Text,
   title_form: Text,
   paragraphs: List<Line>,
   forms: List<Text>,
@@ -181,6 +182,7 @@ pub fn seen_by(readers: Audience, library: [Draft]) -> List<Seen> {
     shown = draft.tokens.filter(token => token.is_for(readers)).map(token => token.word)
     books.push(Seen {
       card: draft.card(at),
+      file_text: draft.text(""),
       title_form: draft.title.form(),
       paragraphs: draft.lines(readers),
       forms: shown.map(word => word.form()),

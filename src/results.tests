@@ -1,5 +1,6 @@
 import ./alphabet { Alphabet }
-import ./edition { Book }
+import ./audience { Audience }
+import ./edition { Book, Edition }
 import ./fixtures
 import ./forms { Forms }
 
@@ -74,4 +75,37 @@ test "a match that's too long for a page goes on over the next" {
 test "a lesson's name that can't fit with its chapter's is reported" {
   name = "1".repeat(800)
   expect shares([fixtures.book("А", "# {name}\n## {name}\nном")]) fails pages.TooLarge { .. }
+}
+
+type Margin = Int where 0 <= it <= 90
+
+// A use of ном, with this many digits on each side of it.
+data Use { before: Margin, after: Margin }
+
+fn Use.written(self) -> Text { "{"1".repeat(@before)}ном{"2".repeat(@after)}" }
+
+fn Use.quotable_bytes(self) -> Int { min(@before, 80) + min(@after, 80) }
+
+test "an excerpt is chosen and cut as if the text ended at each answer, but for its dots" (
+  first: Use,
+  more: List<(Use, Use)>,
+) {
+  readers = each(Audience.all)
+  space = each("", " ", "\t\u{a0} ")
+  var line = first.written(), uses: List<Use> = [first]
+  for (answer, next) in more {
+    line.add("{space}[[={space}{answer.written()}{space}]]{space}{next.written()}")
+    if readers is :teachers { uses.push(answer) }
+    uses.push(next)
+  }
+
+  at = uses.find_max_by(one => one.quotable_bytes()) else panic("there's a first use")
+  before = if uses[at].before <= 80 { "1".repeat(uses[at].before) } else { "" }
+  after = if uses[at].after <= 80 { "2".repeat(uses[at].after) } else { "" }
+  opening = if at > 0 or uses[at].before > 80 { "…" } else { "" }
+  closing = if at < uses.size - 1 or uses[at].after > 80 { "…" } else { "" }
+
+  book = fixtures.book("А", "[[=1]] 2\r\n  {line} \n3 [[=4]]")
+  (_, saved) = built(Edition([book], readers).books)
+  expect saved[0].html.text().contains("<br>{opening}<q>{before}<b>ном</b>{after}</q>{closing}</p>")
 }

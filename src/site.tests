@@ -141,6 +141,7 @@ fn Site.check_word(self, word: Link, expected: Expected) {
     position = book.written.find(bold) else panic("{bold} isn't a whole word of the book")
     expect expected.grouped[ranked[at]].text[position] == headword
     expect book.paragraphs.any(paragraph => paragraph.text.contains(quoted))
+    expect book.file_text.contains(quoted) and not quoted.has('[') and not quoted.has(']')
 
     expect between(@files[links[at].target.cut('#').0], "<h1>", "</h1>")[0] == links[at].label
     expect @block(links[at].target).contains(bold)
