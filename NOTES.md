@@ -7,7 +7,7 @@
 1. Students never see material that's marked for teachers: not a title, a heading, a word, an answer, an excerpt or a count.
 2. No page is larger than the byte limit.
 3. I can reach every indexed word from the front page, by exactly one chain of prefixes.
-4. An excerpt is an exact passage of its book, as my edition shows it, and contains the word that I looked up.
+4. An excerpt is an exact passage of its book, and contains the word that I looked up.
 5. Nothing is dropped to make a page fit: a word lists every book that has it, and every book can be read to its end.
 6. A build refuses a folder that has a file of my own in it by the time the last page is written. A file that I add after that is lost, and so are my edits to built pages. Each folder is replaced whole or left as it was, but the students' stays new if the teachers' build then fails.
 7. Every paragraph of a book with headings is in exactly one section, and the contents lead to each section once.
@@ -18,7 +18,8 @@
 
 ## Answers
 - A teachers' passage that opens with `[[=` is an answer. Students get `_____` in its place. Teachers get it in single square brackets, without that `=` or spaces of any kind at its ends, and `[]` if it's empty.
-- An answer doesn't end its paragraph, which is cut, linked to and quoted as if it had been typed that way, with no styling.
+- An answer doesn't end its paragraph, which is cut and linked to as if it had been typed that way, with no styling.
+- An excerpt stops at an answer's marks, without spaces of any kind beside them. Dots stand for whatever else the reading page has in that paragraph, even just a blank or a bracket, so teachers get "…зуун…" from `[[=зуун]]` alone on its line.
 - An answer's marks separate words, and teachers can look up its words.
 - An answer is never a heading. One on a heading's line ends the heading and starts the next paragraph, so `# [[=5]]` is an empty heading.
 - An answer that doesn't close on the line where it opens is refused with its file and that line, whoever the book is for.
@@ -42,7 +43,7 @@
 - Every form is listed under its own prefix, and so are the table's other spellings of an indexed word.
 - As few endings come off as will leave a known word, longest first, and then the same is tried on that word. Endings of one length are tried in the table's order. Words whose replacements lead in a circle are listed under the first of them in Unicode's order.
 - Books with the word in their title rank first. Then they go by uses of the word, divided by the book's length plus the average length, in whole words. Ties, and shelves, are in order of title, and equal titles keep the catalog's order.
-- The excerpt is from the first occurrence that has the most text around it, up to 80 bytes on each side. In a book with headings, it's chosen within the best section. It never crosses a line break, or a mark other than an answer's.
+- The excerpt is from the first occurrence that has the most text around it that can be quoted, up to 80 bytes on each side. In a book with headings, it's chosen within the best section. It never crosses a line break or a mark.
 - A paragraph that's too long for a page is cut after a space of any kind, or else between words. A word that doesn't fit beside its book's title stops the build.
 - A line ends at LF, CR, a vertical tab or a form feed. Unicode's other separators, such as U+2028, count as spaces. The line numbers in messages about a text count only LF.
 - A mark for teachers, other than an answer's, ends the paragraph in both editions.

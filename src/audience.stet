@@ -1,10 +1,16 @@
 // Who a book or a passage is for. In a text, everything between [[ and ]] is for teachers.
+import ./answers { Answer }
 import ./mistake { Mistake }
 
 pub type Audience = students | teachers
 
 // An answer is a teachers' passage that opens with [[=. Its text is without the =.
-pub data Passage { audience: Audience, text: Text, is_answer: Bool = false }
+pub data Passage {
+  audience: Audience,
+  text: Text,
+  is_answer: Bool = false,
+  answers: List<Answer> = [],  // those that an edition has joined into the text, in order
+}
 
 pub const line_breaks = ascii_set("\n\r\u{b}\u{c}")
 

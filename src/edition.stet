@@ -1,9 +1,11 @@
 // What one audience may see of the library. Pages are made from an Edition alone, so teachers'
 // material can't even affect the students' word groups, ranks or page numbers.
 import unicode
+import ./answers { Answer }
 import ./audience { Audience, Passage, line_breaks }
 import ./catalog { Card }
 import ./mistake { Mistake }
+import ./words { Span }
 
 pub data Book { card: Card, passages: List<Passage> }
 
@@ -36,7 +38,7 @@ pub fn Edition.new(library: [Book], readers: Audience) -> Edition {
 spec fn all_text(passages: [Passage]) -> [u8] { passages.flat_map(passage => passage.text.bytes) }
 
 spec fn has_no_answer(passages: [Passage]) -> Bool {
-  every passage in passages { not passage.is_answer }
+  every passage in passages { not passage.is_answer and passage.answers.is_empty() }
 }
 
 spec fn students_get(passage: Passage) -> [u8] {
@@ -112,7 +114,7 @@ fn bracketed(answer: Passage) -> Passage {
   Passage { ..answer, text: "[{unicode.trim(answer.text)}]" }
 }
 
-// Makes one passage of each answer and the text around it, as if it had been typed that way. It
+// Makes one passage of each answer and the text around it, and notes where the answers stand. It
 // keeps its first part's audience, which then only says whether a [[ opened it.
 fn join_answers(shown: [Passage]) -> List<Passage> {
   claim all_text(result) == all_text(shown)
@@ -138,14 +140,23 @@ fn join_answers(shown: [Passage]) -> List<Passage> {
         or any count in 0..joined.size { all_text(joined[..count]) == all_text(shown[..done]) }
     }
 
-    if runs_on(shown, at) {
-      joined[joined.size - 1].text.add(passage.text)
-    } else {
-      joined.push(Passage { ..passage, is_answer: false })
+    if not runs_on(shown, at) {
+      joined.push(Passage { audience: passage.audience, text: "" })
     }
+
+    append(edit joined[joined.size - 1], passage)
   }
 
   joined
+}
+
+fn append(edit whole: Passage, part: Passage) {
+  if part.is_answer {
+    span = Span { start: whole.text.size, end: whole.text.size + part.text.size }
+    whole.answers.push(Answer { span, is_blank: part.audience is :students })
+  }
+
+  whole.text.add(part.text)
 }
 
 // Whether a passage goes on from the one before it. A heading ends even at an answer's mark.
@@ -166,7 +177,12 @@ pub table Level | prefix: Str {
 }
 
 // A heading has a level, and its text is without the # signs.
-pub data Paragraph { text: Str, level: Level? = none }
+pub data Paragraph {
+  text: Str,
+  level: Level? = none,
+  start: Size = 0,         // where the text starts in its passage
+  answers: [Answer] = [],  // all those of its passage
+}
 
 pub fn Paragraph.is_heading(self) -> Bool { @level is not none }
 
@@ -207,10 +223,14 @@ pub fn Book.paragraphs(self) -> List<Paragraph> {
 
   var found = List<Paragraph>()
   for at, passage in @passages {
+    var offset = 0
     for number, line in lines(passage.text) {
       if not line.is_blank() {
-        found.push(parse_line(line, starts_line(@passages, at, number)))
+        parsed = parse_line(line, starts_line(@passages, at, number))
+        found.push(Paragraph { ..parsed, start: offset + parsed.start, answers: passage.answers })
       }
+
+      offset += line.size + 1
     }
   }
 
@@ -251,11 +271,12 @@ fn parse_line(line: Str, can_be_heading: Bool) -> Paragraph {
   if can_be_heading {
     for level in Level.all {
       name = line.strip_prefix(level.prefix) else continue
-      return Paragraph { text: unicode.trim(name), level }
+      (spaces, _) = unicode.split_prefix_where(name, Char.is_space)
+      return Paragraph { text: unicode.trim(name), level, start: level.prefix.size + spaces.size }
     }
   }
 
-  Paragraph { text: line.trim() }
+  Paragraph { text: line.trim(), start: line.size - line.trim_start().size }
 }
 
 // This is `split_in` as a loop, since proofs can't see enough of what that returns.

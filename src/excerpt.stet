@@ -1,5 +1,7 @@
 // A short passage around one occurrence of a word.
 import unicode
+import ./answers
+import ./edition { Paragraph }
 import ./words { Span }
 
 // About 40 Cyrillic letters.
@@ -7,19 +9,24 @@ const context_bytes = 80
 
 pub data Excerpt { before: Str, word: Str, after: Str }
 
-pub fn around(paragraph: Str, span: Span) -> Excerpt {
-  claim result.word == paragraph[span.start..span.end]
-  claim paragraph[..span.start].ends_with(result.before)
-  claim paragraph[span.end..].starts_with(result.after)
+pub fn around(paragraph: Paragraph, span: Span) -> Excerpt {
+  claim result.word == paragraph.text[span.start..span.end]
+  claim paragraph.text[..span.start].ends_with(result.before)
+  claim paragraph.text[span.end..].starts_with(result.after)
   claim result.before.size <= 80 and result.after.size <= 80
 
   // Nobody is shown a sentence that the book doesn't have.
-  claim paragraph.bytes.contains(result.before.bytes + result.word.bytes + result.after.bytes)
+  claim paragraph.text.bytes.contains(result.before.bytes + result.word.bytes + result.after.bytes)
 
-  before = last_words(paragraph[..span.start])
-  word = paragraph[span.start..span.end]
-  after = first_words(paragraph[span.end..])
-  prove appears_at(paragraph, before.bytes + word.bytes + after.bytes, span.start - before.size)
+  quotable = answers.quotable(paragraph, span)
+  before = last_words(paragraph.text[quotable.start..span.start])
+  word = paragraph.text[span.start..span.end]
+  after = first_words(paragraph.text[span.end..quotable.end])
+  prove appears_at(
+    paragraph.text,
+    before.bytes + word.bytes + after.bytes,
+    span.start - before.size,
+  )
   Excerpt { before, word, after }
 }
 
@@ -40,6 +47,6 @@ fn is_not_space(char: Char) -> Bool { not char.is_space() }
 
 // How good an excerpt this occurrence would make. A word with text on both sides says more than one
 // in a heading or a list.
-pub fn quality(paragraph: Str, span: Span) -> Int {
-  min(span.start, context_bytes) + min(paragraph.size - span.end, context_bytes)
+pub fn quality(quotable: Span, span: Span) -> Int {
+  min(span.start - quotable.start, context_bytes) + min(quotable.end - span.end, context_bytes)
 }

@@ -1,5 +1,5 @@
 fn shown(paragraph: Str, word_number: Size) -> Text {
-  found = around(paragraph, words.spans(paragraph)[word_number])
+  found = around(Paragraph { text: paragraph }, words.spans(paragraph)[word_number])
   "{found.before}<{found.word}>{found.after}"
 }
 
@@ -33,7 +33,8 @@ test "each side is within one word of 80 bytes, whatever kind of space it has" (
   space = each(spaces)
   side = sizes.map(size => "{"а".repeat(1 + Int(size) % 8)}{space}").join("").repeat(5)
   paragraph = "{side}ном{space}{side}"
-  found = around(paragraph, Span { start: side.size, end: side.size + "ном".size })
+  found =
+    around(Paragraph { text: paragraph }, Span { start: side.size, end: side.size + "ном".size })
   longest_word = "аааааааа{space}".size
   for kept in [found.before, found.after] {
     expect kept.size >= min(side.size, 80 - longest_word - space.utf8_size())

@@ -1,4 +1,5 @@
 // Where one book uses a word: how often, in which sections, and which occurrence to quote.
+import ./answers
 import ./edition { Book, Paragraph }
 import ./excerpt
 import ./sections { Section }
@@ -78,6 +79,7 @@ pub fn occurrences(paragraphs: [Paragraph]) -> List<Occurrence> {
   var found = List<Occurrence>()
   for number, paragraph in paragraphs {
     spans = words.spans(paragraph.text)
+    var quotable = Span { start: 0, end: 0 }
     for at, span in spans {
       invariant if found.last() is some(last) {
         if at == 0 {
@@ -87,11 +89,8 @@ pub fn occurrences(paragraphs: [Paragraph]) -> List<Occurrence> {
         }
       }
 
-      found.push(Occurrence {
-        paragraph: number,
-        span,
-        quality: excerpt.quality(paragraph.text, span),
-      })
+      if span.end > quotable.end { quotable = answers.quotable(paragraph, span) }
+      found.push(Occurrence { paragraph: number, span, quality: excerpt.quality(quotable, span) })
     }
   }
 

@@ -83,7 +83,9 @@ fn match_rows(entry: Entry, sources: [Source], room: Int) -> List<List<Html>> {
   claim result.size == entry.matches.size and every rows in result { not rows.is_empty() }
 
   // Each excerpt is cut around a whole word, and that's a form of the word that was looked up.
-  claim before excerpt.around(paragraph, span) { words.has_form_at(paragraph, span, entry.forms) }
+  claim before excerpt.around(paragraph, span) {
+    words.has_form_at(paragraph.text, span, entry.forms)
+  }
 
   List.filled_by(entry.matches.size, at => rows_for_book(at + 1, entry.matches[at], sources, room))
 }
@@ -94,7 +96,7 @@ fn rows_for_book(rank: Int, found: Match, sources: [Source], room: Int) -> List<
   facts = "{labels.grades(source.card.grades)} · {labels.times(found.count)}"
   link = source.link_to(found.quoted)
   title: Html = "{rank}. <a href='{link}'>{source.card.title}</a> <small>{facts}</small>"
-  quoted = quotation(source.paragraphs[found.quoted.paragraph].text, found.quoted.span)
+  quoted = quotation(source.paragraphs[found.quoted.paragraph], found.quoted.span)
   summary: Html = "<p>{title}<br>{quoted}</p>\n"
   if found.sections.is_empty() { return [summary] }
 
@@ -119,9 +121,9 @@ fn Source.link_to(self, word: Occurrence) -> Text {
 }
 
 // The dots stay outside the quotation, which has only the book's own text.
-fn quotation(paragraph: Str, span: Span) -> Html {
+fn quotation(paragraph: Paragraph, span: Span) -> Html {
   passage = excerpt.around(paragraph, span)
   opening = if passage.before.size < span.start { "…" } else { "" }
-  closing = if span.end + passage.after.size < paragraph.size { "…" } else { "" }
+  closing = if span.end + passage.after.size < paragraph.text.size { "…" } else { "" }
   "{opening}<q>{passage.before}<b>{passage.word}</b>{passage.after}</q>{closing}"
 }

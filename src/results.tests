@@ -39,9 +39,10 @@ test "a word that's in many books continues over its own pages" {
 
 test "dots show where a paragraph goes on" {
   filler = "1".repeat(100)
-  expect quotation("{filler} a {filler}", Span { start: 101, end: 102 }).text()
+  expect quotation(Paragraph { text: "{filler} a {filler}" }, Span { start: 101, end: 102 }).text()
     == "…<q><b>a</b></q>…"
-  expect quotation("{filler} 2 a 3 {filler}", Span { start: 103, end: 104 }).text()
+  expect quotation(Paragraph { text: "{filler} 2 a 3 {filler}" }, Span { start: 103, end: 104 })
+      .text()
     == "…<q>2 <b>a</b> 3</q>…"
 }
 

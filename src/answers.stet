@@ -1,0 +1,36 @@
+// Where the answers stand in an edition's text. Their blanks and brackets aren't in the book.
+import unicode
+import ./edition { Paragraph }
+import ./words { Span }
+
+// The span is that of the blank, or of the answer with its brackets, in a passage's text.
+pub data Answer { span: Span, is_blank: Bool }
+
+// The position of the first answer that ends after this offset in the paragraph.
+fn first_ending_after(paragraph: Paragraph, offset: Size) -> Int {
+  paragraph.answers.partition_point(answer => answer.span.end <= paragraph.start + offset)
+}
+
+// The text around a word that an excerpt may have. It stops at the marks of any answer, without the
+// spaces beside them.
+pub fn quotable(paragraph: Paragraph, word: Span) -> Span {
+  next = first_ending_after(paragraph, word.start)
+  var start = 0, end = paragraph.text.size
+  if paragraph.answers.get(next) is some(answer) {
+    opening = answer.span.start - paragraph.start
+    if not answer.is_blank and opening < word.start {
+      return Span { start: opening + 1, end: answer.span.end - paragraph.start - 1 }
+    }
+
+    if opening < end {
+      end = unicode.split_suffix_where(paragraph.text[..opening], Char.is_space).0.size
+    }
+  }
+
+  if paragraph.answers.get(next - 1) is some(answer) and answer.span.end > paragraph.start {
+    closing = answer.span.end - paragraph.start
+    start = closing + unicode.split_prefix_where(paragraph.text[closing..], Char.is_space).0.size
+  }
+
+  Span { start, end }
+}
