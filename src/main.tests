@@ -722,3 +722,27 @@ test "an excerpt stops at an answer, but not at typed underscores or brackets" w
     expect file_has("staff/books/0/0-1.html", ">Ус [зуун] хэмд буцална.</p>")
   })
 }
+
+test "a spelling exercise leaves other books' words where they were" with scenarios {
+  with_textbooks(() => {
+    write_file("in/forms.csv", "kind,form,base\nending,т,\nending,г,\nending,ийн,\nending,ийн,ь\n")
+    write_file(
+      "in/books.csv",
+      catalog_header
+        + "a.txt,Аялал,,Хэл,2,students\nb.txt,Бичиг,,Хэл,2,students\nc.txt,Дасгал,,Хэл,2,students\n",
+    )
+    write_file("in/a.txt", "Манай сургууль том.\nХот цэвэр.\n")
+    write_file("in/b.txt", "Сургуулийн хог.\n")
+    write_file("in/c.txt", "сургуул[[=ь]]\nхо[[=нь]]\n[[=хо]]ол\n")
+    expect run_command("in out --teachers staff") == printed("""
+      out: 3 books for students on 13 pages (9,736 bytes, largest 2,196)
+      staff: 3 books for teachers on 15 pages (11,740 bytes, largest 2,544)
+      """)
+
+    for folder in ["out", "staff"] {
+      for headword in ["хо", "хог", "хот", "сургуул"] {
+        expect file_has("{folder}/words/0/0-1.html", ">{headword}</h2>")
+      }
+    }
+  })
+}
