@@ -43,6 +43,7 @@ pub table Gap | text: Str {
   markup      | " <&'\"> "
   number      | "-1"
   line        | "\n"
+  tight       | ""
 }
 
 pub table Subject | text: Str {
@@ -109,9 +110,26 @@ fn Draft.prefix(self, token: Token) -> Str {
   if @has_headings and token.heading is some(heading) { heading.text } else { "" }
 }
 
+// Only an answer's marks can part two words that have nothing between them.
+fn Draft.gap_after(self, at: Size) -> Str {
+  has_mark = @tokens[at].mark == :answer or @tokens.get(at + 1)?.mark == :answer
+  if @tokens[at].gap is :tight and not has_mark { " " } else { @tokens[at].gap.text }
+}
+
+// Whether nothing but marks is between this token's word and the next.
+fn Draft.touches_next(self, at: Size) -> Bool {
+  @tokens.get(at + 1) is some(next) and @gap_after(at) == "" and @prefix(next) == ""
+}
+
+// Whether the token's word is inside an answer, or touches its marks.
+fn Draft.is_scrap(self, at: Size) -> Bool {
+  if @tokens[at].mark is some(mark) { return mark is :answer }
+  @touches_next(at) or (at > 0 and @touches_next(at - 1))
+}
+
 fn Draft.text(self, secret: Str) -> Text {
   var text = ""
-  for token in @tokens {
+  for at, token in @tokens {
     if @prefix(token) != "" { text.add("\n") }
     written = "{@prefix(token)}{token.word.written()}"
     text.add(match token.mark {
@@ -120,7 +138,7 @@ fn Draft.text(self, secret: Str) -> Text {
       some(:answer) => "[[={written}{secret.replace("\n", " ")}]]"
     })
 
-    text.add(token.gap.text)
+    text.add(@gap_after(at))
   }
 
   text
@@ -145,6 +163,7 @@ pub data Seen {
   paragraphs: List<Line>,
   forms: List<Text>,
   written: List<Text>,
+  known: List<Text>,  // the forms that other words can be listed under
 }
 
 fn Token.is_for(self, readers: Audience) -> Bool { @mark is none or readers is :teachers }
@@ -152,7 +171,7 @@ fn Token.is_for(self, readers: Audience) -> Bool { @mark is none or readers is :
 fn Draft.lines(self, readers: Audience) -> List<Line> {
   empty = Line { heading: none, text: "", forms: [] }
   var lines: List<Line> = [empty]
-  for token in @tokens {
+  for at, token in @tokens {
     ends_heading = token.mark == :answer and lines[lines.size - 1].heading is not none
     if token.mark == :passage or ends_heading or @prefix(token) != "" { lines.push(empty) }
 
@@ -168,7 +187,7 @@ fn Draft.lines(self, readers: Audience) -> List<Line> {
     }
 
     if token.mark == :passage or token.gap is :line { lines.push(empty) }
-    lines[lines.size - 1].text.add(token.gap.text)
+    lines[lines.size - 1].text.add(@gap_after(at))
   }
 
   lines.map(line => Line { ..line, text: line.text.trim() }).filter(line => line.text != "")
@@ -180,6 +199,11 @@ pub fn seen_by(readers: Audience, library: [Draft]) -> List<Seen> {
     if draft.readers is :teachers and readers is :students { continue }
 
     shown = draft.tokens.filter(token => token.is_for(readers)).map(token => token.word)
+    var known = List<Text>()
+    for number, token in draft.tokens {
+      if token.is_for(readers) and not draft.is_scrap(number) { known.push(token.word.form()) }
+    }
+
     books.push(Seen {
       card: draft.card(at),
       file_text: draft.text(""),
@@ -187,6 +211,7 @@ pub fn seen_by(readers: Audience, library: [Draft]) -> List<Seen> {
       paragraphs: draft.lines(readers),
       forms: shown.map(word => word.form()),
       written: shown.map(word => word.written()),
+      known,
     })
   }
 

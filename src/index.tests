@@ -1,3 +1,5 @@
+import ./audience { Audience }
+import ./edition { Edition }
 import ./fixtures { book }
 import ./model
 
@@ -116,3 +118,45 @@ test "sections are ranked as the plain model ranks them" (sketches: List<Sketch>
       == model.best_sections(plain, entry.headword)
   }
 }
+
+// The headword of another book's номын, in a library that also has this text.
+fn headword_beside(text: Str, readers: Audience) -> Text {
+  entries = entries_of(Edition([book("А", "номын"), book("Б", text)], readers).books)
+  entries.first_where(entry => entry.forms.has("номын"))?.headword else panic("a text has it")
+}
+
+test "a word inside an answer, or against its marks, isn't a known word" {
+  scrap = each(
+    "ном[[=ууд]]",
+    "[[=]]Ном",
+    "[[= ном ]]",
+    "[[=ус ном ус]]",
+    "[[=1]] ус\n ус [[=2]]ном ус",
+    "# ном[[=ууд]]",
+    "## \u{a0}ус ном[[=ууд]]",
+    "ном\u{ad}[[=ууд]]",
+    "[[=ус]]\u{ad}ном",
+  )
+
+  for readers in Audience.all {
+    expect headword_beside(scrap, readers) == "номын"
+    expect headword_beside("ном\n{scrap}", readers) == "ном"
+    expect headword_beside("{scrap}\nном", readers) == "ном"
+  }
+}
+
+test "any other use makes it one" {
+  text = each(
+    "ном [[=ус]]",
+    "[[=ус]]-ном",
+    "[[=ус]]\nном\n[[=ус]]",
+    "# ном [[=ус]]",
+    "# ном\n[[=ус]]",
+    "ном[[ууд]][[=ус]]",
+    "ном_____",
+  )
+
+  expect headword_beside(text, each(Audience.all)) == "ном"
+}
+
+expect headword_beside("[[ном]][[=ус]]", :teachers) == "ном"

@@ -36,11 +36,11 @@ fn Table.stems(self, word: Str, count: Int) -> List<Text> {
 }
 
 // Returns the word itself if no ending comes off.
-fn Table.shortened(self, word: Str, vocabulary: Set<Text>) -> Text {
+fn Table.shortened(self, word: Str, known: Set<Text>) -> Text {
   if @whole_words.has(word) { return word }
   for count in 1..word.char_count() {
     for stem in @stems(word, count) {
-      is_known = (vocabulary.has(stem) and stem.char_count() >= 2)
+      is_known = (known.has(stem) and stem.char_count() >= 2)
         or @whole_words.has(stem)
         or @spellings.any(row => row.1 == stem)
       if is_known and stem != word { return stem }
@@ -50,20 +50,21 @@ fn Table.shortened(self, word: Str, vocabulary: Set<Text>) -> Text {
   word
 }
 
-pub fn Table.headword(self, form: Str, vocabulary: Set<Text>) -> Text {
+// `known` has the texts' words that are used somewhere apart from any answer.
+pub fn Table.headword(self, form: Str, known: Set<Text>) -> Text {
   var path: List<Text> = [@usual(form)]
   loop {
-    next = @shortened(path[path.size - 1], vocabulary)
+    next = @shortened(path[path.size - 1], known)
     if path.find(next) is some(first_visit) { return path[first_visit..].sorted()[0] }
     path.push(next)
   }
 }
 
 // The words that can be looked up: those in the texts, their headwords and their other spellings.
-pub fn Table.listed_words(self, vocabulary: Set<Text>) -> List<Text> {
-  headwords = vocabulary.map(form => @headword(form, vocabulary))
+pub fn Table.listed_words(self, vocabulary: Set<Text>, known: Set<Text>) -> List<Text> {
+  headwords = vocabulary.map(form => @headword(form, known))
   spellings = @spellings.map(row => row.0) + @spellings.map(row => row.1)
-  in_use = spellings.filter(spelling => headwords.has(@headword(spelling, vocabulary)))
+  in_use = spellings.filter(spelling => headwords.has(@headword(spelling, known)))
   Set.of(vocabulary.keys() + headwords + in_use).keys()
 }
 

@@ -13,19 +13,21 @@ import ./words
 data Expected {
   books: List<Seen>,
   vocabulary: Set<Text>,
+  known: Set<Text>,
   headwords: Map<Text, Text>,
   grouped: List<model.Book>,
 }
 
 fn Expected.new(books: [Seen]) -> Expected {
   vocabulary = Set.of(books.flat_map(book => book.forms))
+  known = Set.of(books.flat_map(book => book.known))
   grouped = books.map(book => model.Book {
-    title: [rules.headword(book.title_form, vocabulary)],
-    text: book.forms.map(form => rules.headword(form, vocabulary)),
+    title: [rules.headword(book.title_form, known)],
+    text: book.forms.map(form => rules.headword(form, known)),
   })
 
-  headwords = Map.of(vocabulary.keys(), form => (form, rules.headword(form, vocabulary)))
-  Expected { books, vocabulary, headwords, grouped }
+  headwords = Map.of(vocabulary.keys(), form => (form, rules.headword(form, known)))
+  Expected { books, vocabulary, known, headwords, grouped }
 }
 
 fn Expected.headwords_in(self, line: Line) -> List<Text> {
@@ -124,7 +126,7 @@ fn section_name(first: Line) -> Text {
 }
 
 fn Site.check_word(self, word: Link, expected: Expected) {
-  headword = rules.headword(word.label, expected.vocabulary)
+  headword = rules.headword(word.label, expected.known)
   ranked = model.ranking(expected.grouped, headword)
   listing = @results(word.target)
   matches = listing.split_text("<p>")[1..]
@@ -242,7 +244,7 @@ fn Site.check_edition(self, readers: Audience, library: [Draft], max_bytes: Size
   expected = Expected(seen_by(readers, library))
   reached = @words_below("index.html", "")
   expect reached.map(word => word.label)
-    == model.in_order(rules.listed_words(expected.vocabulary), alphabet_text)
+    == model.in_order(rules.listed_words(expected.vocabulary, expected.known), alphabet_text)
   for word in reached { @check_word(word, expected) }
   @check_shelves(expected.books)
 }
