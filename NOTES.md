@@ -21,6 +21,7 @@
 - An answer doesn't end its paragraph, which is cut and linked to as if it had been typed that way, with no styling.
 - An excerpt stops at an answer's marks, without spaces of any kind beside them. Dots stand for whatever else the reading page has in that paragraph, even just a blank or a bracket, so teachers get "…зуун…" from `[[=зуун]]` alone on its line.
 - An answer's marks separate words, and teachers can look up its words.
+- In both editions, a word inside an answer or touching its marks is listed and counted, but that use doesn't make it a known word. That includes a heading's last word, and one with only invisible characters between it and the marks.
 - An answer is never a heading. One on a heading's line ends the heading and starts the next paragraph, so `# [[=5]]` is an empty heading.
 - An answer that doesn't close on the line where it opens is refused with its file and that line, whoever the book is for.
 

@@ -34,3 +34,17 @@ pub fn quotable(paragraph: Paragraph, word: Span) -> Span {
 
   Span { start, end }
 }
+
+// Whether the word is inside an answer or touches its marks, and so may be only part of a word.
+pub fn is_scrap(paragraph: Paragraph, word: Span) -> Bool {
+  next = first_ending_after(paragraph, word.start)
+  if paragraph.answers.get(next) is some(answer)
+      and answer.span.start <= paragraph.start + word.end {
+    return true
+  }
+
+  // A soft hyphen after the marks isn't in the word, but doesn't set it apart either.
+  previous = paragraph.answers.get(next - 1) else return false
+  (before, _) = unicode.split_suffix_where(paragraph.text[..word.start], words.is_invisible)
+  previous.span.end == paragraph.start + before.size
+}

@@ -141,6 +141,12 @@ fn join_answers(shown: [Passage]) -> List<Passage> {
     }
 
     if not runs_on(shown, at) {
+      // A heading keeps the place of the answer that ends it, since its last word may touch that.
+      if passage.is_answer and at > 0 {
+        mark = Passage { audience: passage.audience, text: "", is_answer: true }
+        append(edit joined[joined.size - 1], mark)
+      }
+
       joined.push(Passage { audience: passage.audience, text: "" })
     }
 

@@ -68,23 +68,21 @@ fn Forms.add_spelling(edit self, alternate: Str, usual: Str, line: Int) {
 
 fn Forms.respell(self, word: Str) -> Text { @spellings.get(word) else word }
 
-// Returns the word that `form` is listed under. `vocabulary` has every word in the texts.
-pub fn Forms.headword(self, form: Str, vocabulary: Set<Text>) -> Text {
+// Returns the word that `form` is listed under. `known` has the texts' known words.
+pub fn Forms.headword(self, form: Str, known: Set<Text>) -> Text {
   // A headword is never listed under some other word.
-  claim @is_headword(result, vocabulary)
-  claim if @is_headword(form, vocabulary) { result == form }
+  claim @is_headword(result, known)
+  claim if @is_headword(form, known) { result == form }
 
   var word = @respell(form), visited = List<Text>()
-  while @base(word, vocabulary) is some(base) {
+  while @base(word, known) is some(base) {
     invariant (visited.first() else word) == @respell(form)
     invariant not @spellings.has(word) and every each in visited { not @spellings.has(each) }
     invariant not visited.has(word) and visited.all_distinct(each => each)
-    invariant every at, each in visited {
-      @base(each, vocabulary) == (visited.get(at + 1) else word)
-    }
+    invariant every at, each in visited { @base(each, known) == (visited.get(at + 1) else word) }
 
     invariant every circle: [Text] {
-      if not @spellings.has(form) and @is_least_of(circle, form, vocabulary) {
+      if not @spellings.has(form) and @is_least_of(circle, form, known) {
         circle.has(word) and every each in visited { circle.has(each) }
       }
     }
@@ -95,11 +93,10 @@ pub fn Forms.headword(self, form: Str, vocabulary: Set<Text>) -> Text {
     if visited.find(base) is some(start) {
       least = visited[start..].min() else panic("the circle includes `base`")
       prove if start > 0 {
-        @base(visited[start - 1], vocabulary) == base
-          and visited[start - 1] != visited[visited.size - 1]
+        @base(visited[start - 1], known) == base and visited[start - 1] != visited[visited.size - 1]
       }
 
-      prove @is_least_of(visited[start..], least, vocabulary)
+      prove @is_least_of(visited[start..], least, known)
       return least
     }
 
@@ -109,26 +106,26 @@ pub fn Forms.headword(self, form: Str, vocabulary: Set<Text>) -> Text {
   word
 }
 
-pub spec fn Forms.is_headword(self, word: Str, vocabulary: Set<Text>) -> Bool {
+pub spec fn Forms.is_headword(self, word: Str, known: Set<Text>) -> Bool {
   if @spellings.has(word) { return false }
-  @base(word, vocabulary) is none or any circle: [Text] { @is_least_of(circle, word, vocabulary) }
+  @base(word, known) is none or any circle: [Text] { @is_least_of(circle, word, known) }
 }
 
 // Whether each word of the circle leads to a different one of them, and `word` is the least.
-spec fn Forms.is_least_of(self, circle: [Text], word: Str, vocabulary: Set<Text>) -> Bool {
+spec fn Forms.is_least_of(self, circle: [Text], word: Str, known: Set<Text>) -> Bool {
   circle.has(word)
     and (every each in circle { word <= each })
-    and (every each in circle { @base(each, vocabulary) is some(next) and circle.has(next) })
+    and (every each in circle { @base(each, known) is some(next) and circle.has(next) })
     and (every one in circle {
       every other in circle {
-        if @base(one, vocabulary) == @base(other, vocabulary) { one == other }
+        if @base(one, known) == @base(other, known) { one == other }
       }
     })
 }
 
 // Takes off as few endings as will leave a known word. Without that test, хот would be listed under
 // хо, along with every other word that happens to look like хо and an ending.
-fn Forms.base(self, word: Str, vocabulary: Set<Text>) -> Text? {
+fn Forms.base(self, word: Str, known: Set<Text>) -> Text? {
   claim if result is some(base) { not @spellings.has(base) }
 
   if @whole_words.has(word) { return none }
@@ -141,7 +138,7 @@ fn Forms.base(self, word: Str, vocabulary: Set<Text>) -> Text? {
       stem = longer.strip_suffix(ending.letters) else continue
       if stem.is_empty() { continue }
       base = @respell("{stem}{ending.replacement}")
-      if base != word and @can_be_base(base, vocabulary) { return base }
+      if base != word and @can_be_base(base, known) { return base }
       if ending.replacement.is_empty() and not stems.has(stem) { stems.push(stem) }
     }
   }
@@ -150,8 +147,8 @@ fn Forms.base(self, word: Str, vocabulary: Set<Text>) -> Text? {
 }
 
 // A single letter in a text is usually an initial or the label of an exercise.
-fn Forms.can_be_base(self, word: Str, vocabulary: Set<Text>) -> Bool {
-  (vocabulary.has(word) and word.char_count() > 1)
+fn Forms.can_be_base(self, word: Str, known: Set<Text>) -> Bool {
+  (known.has(word) and word.char_count() > 1)
     or @whole_words.has(word)
     or @usual_spellings.has(word)
 }

@@ -2,6 +2,7 @@
 part proofs/index
 
 import ./alphabet { Alphabet }
+import ./answers
 import ./edition { Book, Paragraph }
 import ./forms { Forms }
 import ./matches { Match, Occurrence }
@@ -64,9 +65,11 @@ pub fn build(books: [Book], word_forms: Forms, letters: Alphabet) -> List<Entry>
   claim quote_own_forms(result, books)
   claim count_own_forms(result, books)
 
-  written_words = distinct_words(books)
+  is_known = distinct_words(books)
+  written_words = is_known.keys()
   vocabulary = Set.of(written_words.map(words.normalize))
-  var entries = group(vocabulary, word_forms)
+  known = Set.of(written_words.filter(word => is_known[word]).map(words.normalize))
+  var entries = group(vocabulary, known, word_forms)
   entries.sort_by(entry => letters.sort_key(entry.headword))
 
   entry_of_form = positions_by_form(entries)
@@ -89,7 +92,7 @@ pub fn build(books: [Book], word_forms: Forms, letters: Alphabet) -> List<Entry>
     spec earlier = entries
     word_count = add_matches(edit entries, entry_of_word, books, number)
     proof growing_loses_nothing(earlier, entries)
-    title_headwords = words.list(book.card.title).map(word => word_forms.headword(word, vocabulary))
+    title_headwords = words.list(book.card.title).map(word => word_forms.headword(word, known))
     profiles.push(Profile { word_count, title_headwords })
   }
 
@@ -117,14 +120,15 @@ pub fn positions_by_form(entries: [Entry]) -> Map<Text, Size> {
 }
 
 // The words exactly as they're written, so that each is normalized once, however often it occurs.
-fn distinct_words(books: [Book]) -> List<Text> {
+// Each says whether it's a known word, which takes a use that isn't a scrap of an exercise.
+fn distinct_words(books: [Book]) -> Map<Text, Bool> {
   claim every book in books {
     every word: Str {
       if has_word(book, word) { result.has(word) }
     }
   }
 
-  var found = Set<Text>()
+  var found = Map<Text, Bool>()
   for number, book in books {
     invariant every done in books[..number] {
       every word: Str {
@@ -132,24 +136,27 @@ fn distinct_words(books: [Book]) -> List<Text> {
       }
     }
 
-    for paragraph in book.paragraphs() { add_words(edit found, paragraph.text) }
+    for paragraph in book.paragraphs() { add_words(edit found, paragraph) }
   }
 
-  found.keys()
+  found
 }
 
-fn add_words(edit found: Set<Text>, text: Str) {
-  claim every word in old found { found.has(word) }
+fn add_words(edit found: Map<Text, Bool>, paragraph: Paragraph) {
+  claim every word, _ in old found { found.has(word) }
   claim every span: Span {
-    if words.is_whole_word(text, span) {
-      text.slice(span.start, span.end) is some(word) and found.has(word)
+    if words.is_whole_word(paragraph.text, span) {
+      paragraph.text.slice(span.start, span.end) is some(word) and found.has(word)
     }
   }
 
-  for span in words.spans(text) { _ = found.add(text[span.start..span.end]) }
+  for span in words.spans(paragraph.text) {
+    edit is_known = found.get_or_insert(paragraph.text[span.start..span.end], false)
+    is_known = is_known or not answers.is_scrap(paragraph, span)
+  }
 }
 
-fn group(vocabulary: Set<Text>, word_forms: Forms) -> List<Entry> {
+fn group(vocabulary: Set<Text>, known: Set<Text>, word_forms: Forms) -> List<Entry> {
   claim every form in vocabulary {
     any entry in result { entry.forms.has(form) }
   }
@@ -159,30 +166,26 @@ fn group(vocabulary: Set<Text>, word_forms: Forms) -> List<Entry> {
 
   var entries = Map<Text, Entry>()
   for form in vocabulary {
-    invariant every headword, entry in entries {
-      is_group_for(entry, headword, word_forms, vocabulary)
-    }
+    invariant every headword, entry in entries { is_group_for(entry, headword, word_forms, known) }
 
     invariant every done in vocabulary {
       _rest.has(done) or any _, entry in entries { entry.forms.has(done) }
     }
 
-    headword = word_forms.headword(form, vocabulary)
+    headword = word_forms.headword(form, known)
     edit entry = entries.get_or_insert(headword, Entry { headword, forms: [headword] })
     _ = entry.forms.push_unique(form)
   }
 
   // A student may look a word up by a spelling that no book uses.
   for spelling in word_forms.listed_spellings() {
-    invariant every headword, entry in entries {
-      is_group_for(entry, headword, word_forms, vocabulary)
-    }
+    invariant every headword, entry in entries { is_group_for(entry, headword, word_forms, known) }
 
     invariant every form in vocabulary {
       any _, entry in entries { entry.forms.has(form) }
     }
 
-    edit entry = entries.get(word_forms.headword(spelling, vocabulary)) else continue
+    edit entry = entries.get(word_forms.headword(spelling, known)) else continue
     _ = entry.forms.push_unique(spelling)
   }
 

@@ -7,7 +7,7 @@ pub data Span { start: Size, end: Size } where start <= end
 const zero_width_space = '\u{200b}'
 
 // Soft hyphens, and the joiners and selectors of the traditional script, sit inside a word.
-fn is_invisible(char: Char) -> Bool {
+pub fn is_invisible(char: Char) -> Bool {
   char != zero_width_space and unicode.is_default_ignorable(char)
 }
 

@@ -12,18 +12,13 @@ spec fn has_word(book: Book, word: Str) -> Bool {
   }
 }
 
-spec fn is_group_for(
-  entry: Entry,
-  headword: Text,
-  word_forms: Forms,
-  vocabulary: Set<Text>,
-) -> Bool {
-  word_forms.is_headword(headword, vocabulary)
+spec fn is_group_for(entry: Entry, headword: Text, word_forms: Forms, known: Set<Text>) -> Bool {
+  word_forms.is_headword(headword, known)
     and entry.matches.is_empty()
     and every form in entry.forms {
       form == headword
-        or (word_forms.headword(form, vocabulary) returns _
-          and word_forms.headword(form, vocabulary) == headword)
+        or (word_forms.headword(form, known) returns _
+          and word_forms.headword(form, known) == headword)
     }
 }
 
