@@ -616,13 +616,25 @@ test "a long row of sums is cut as if it had been typed that way" with scenarios
   })
 }
 
-test "so is a row of blanks with no spaces, even if a page then ends inside one" with scenarios {
-  with_exercise("[[=1]],".repeat(400), () => {
+// How often this text is on the students' reading pages.
+fn count_in_books(part: Str) -> Int {
+  files_in("out/books").keys().filter_map(path => read_file(path)).sum(page => page.count(part))
+}
+
+test "with no spaces, a page still doesn't end inside a blank" with scenarios {
+  (sum, count) = each(("1+1=[[=2]];", 200), ("[[=1]],", 400))
+  with_exercise(sum.repeat(count), () => {
     expect run_command("in out --max-bytes 1500").exit_code == 0
-    with_answers = files_in("out")
-    write_file("in/a.txt", "_____,".repeat(400))
-    expect run_command("in out --max-bytes 1500").exit_code == 0
-    expect files_in("out") == with_answers
+    expect count_in_books("_____") == count
+  })
+}
+
+test "nor inside a number" with scenarios {
+  with_exercise("{"125+130=[[=255]];".repeat(150)}\n", () => {
+    write_file("in/books.csv", "{catalog_header}a.txt,Дасгал,,Хэл,2,students\n")
+    expect run_command("in out --max-bytes 1500")
+      == printed("out: 1 book for students on 7 pages (6,309 bytes, largest 1,419)")
+    for part in ["125", "130", "_____"] { expect count_in_books(part) == 150 }
   })
 }
 
