@@ -1,5 +1,7 @@
 import html
+import ./audience { Audience }
 import ./drafts { Word }
+import ./edition { Edition }
 import ./fixtures
 import ./words
 
@@ -47,8 +49,9 @@ test "a link to a place leads to the block that has it" {
 }
 
 // The text of each paragraph on a book's pages.
-fn blocks_of(title: Str, text: Str, max_bytes: Size) -> List<Text> {
-  (laid_out, _) = lay_out(Layout { readers: :students, max_bytes }, 0, fixtures.book(title, text))
+fn blocks_of(title: Str, text: Str, max_bytes: Size, readers: Audience = :students) -> List<Text> {
+  book = Edition([fixtures.book(title, text)], readers).books[0]
+  (laid_out, _) = lay_out(Layout { readers, max_bytes }, 0, book)
   all_html = laid_out.map(page => page.html.text()).join("")
   all_html.split_text("<p id=")[1..]
     .filter_map(row => row.cut('<').0.cut('>').1)
@@ -84,4 +87,85 @@ test "a heading is shown as one, without its # signs" {
 
 test "a heading that's too long for a page is reported, and not cut" {
   expect blocks_of("Ном", "# {"ус ".repeat(400)}", 2000) fails pages.TooLarge { .. }
+}
+
+// The limit that leaves this much room for a piece of the book Ном.
+fn limit_for(room: Size, readers: Audience) -> Size {
+  no_room = Layout { readers, max_bytes: 0 }.room(Series { address: address_of(0), title: "Ном" })
+  room - no_room + pages.size_of(block_row(Size.largest(), ""))
+}
+
+table Item      | written: Str | for_students: Str | for_teachers: Str {
+  word          | "ном,"       | "ном,"            | "ном,"
+  unit          | "м+"         | "м+"              | "м+"
+  digit         | "0"          | "0"               | "0"
+  number        | "1234569"    | "1234569"         | "1234569"
+  other_digit   | "²"          | "²"               | "²"
+  escaped       | "&"          | "&"               | "&"
+  underscores   | "_____"      | "_____"           | "_____"
+  answer        | "[[=255]]"   | "<===>"           | "[255]"
+  worded_answer | "[[=ус 1]]"  | "<===>"           | "[ус 1]"
+  space         | " ;"         | " ;"              | " ;"
+}
+
+// A blank is spelled <===> here, to tell it from typed underscores.
+fn may_cut(text: [Char], at: Size, room: Size) -> Bool {
+  if text[at] is '=' | '>' { return false }
+  if unicode.is_letter(text[at - 1]) and unicode.is_letter(text[at]) { return false }
+
+  var start = at, end = at
+  while text.get(start - 1) is some('0'..='9') { start -= 1 }
+  while text.get(end) is some('0'..='9') { end += 1 }
+  start == at or end == at or end - start > room
+}
+
+fn shown(text: [Char]) -> Text {
+  text.map(char => "{char}").join("").replace("<", "_").replace("=", "_").replace(">", "_")
+}
+
+// The rules in NOTES.md, by trying every place.
+fn plainly_cut(text: [Char], room: Size) -> List<Text> {
+  var pieces = List<Text>(), start = 0
+  while escaped_size(shown(text[start..])) > room {
+    var ends = List<Size>()
+    for end in start + 1..text.size {
+      if escaped_size(shown(text[start..end])) > room { break }
+      if may_cut(text, end, room) { ends.push(end) }
+    }
+
+    end = ends.last_where(at => text[at - 1] == ' ') else ends[ends.size - 1]
+    pieces.push(shown(text[start..end]))
+    start = end
+  }
+
+  pieces + [shown(text[start..])]
+}
+
+type Room = Int where 6 <= it <= 30
+
+test "a piece ends as late as it can outside words, blanks and numbers" (
+  items: List<Item>,
+  room: Room,
+) {
+  readers = each(Audience.all)
+  written = items.map(item => item.written).join("")
+  seen = items.map(item => if readers is :students { item.for_students } else { item.for_teachers })
+
+  // The other lines' answers are in the same passage.
+  first: Text = if readers is :students { "_____" } else { "[1]" }
+  expect blocks_of("Ном", "[[=1]]\n ;{written}\n[[=1]]", limit_for(room, readers), readers)
+    == [first] + plainly_cut(";{seen.join("")}".char_list(), room) + [first]
+}
+
+test "a number is only cut if it's too long for any page" {
+  expect blocks_of("Ном", "+1234567890", limit_for(10, :students)) == ["+", "1234567890"]
+  expect blocks_of("Ном", "+12345678901", limit_for(10, :students)) == ["+123456789", "01"]
+}
+
+test "a blank that can't fit is reported, and not cut" {
+  expect blocks_of("Ном", "[[=1]]", limit_for(5, :students)) == ["_____"]
+  expect blocks_of("Ном", "[[=1]]", limit_for(4, :students)) fails TooLarge {
+    title: "Ном",
+    bytes: limit_for(5, :students),
+  }
 }
