@@ -1,8 +1,5 @@
 # Notes
 
-## Open question
-- May a page end inside a blank? A sentence with answers is cut as if it had been typed that way, and typed underscores can be cut anywhere. So in a stretch that has no space and is longer than a page, a blank's five underscores can be shared between two pages. Keeping them together would cut that paragraph unlike any other, so for now it isn't done.
-
 ## Rules that must always hold
 1. Students never see material that's marked for teachers: not a title, a heading, a word, an answer, an excerpt or a count.
 2. No page is larger than the byte limit.
@@ -12,13 +9,13 @@
 6. A build refuses a folder that has a file of my own in it by the time the last page is written. A file that I add after that is lost, and so are my edits to built pages. Each folder is replaced whole or left as it was, but the students' stays new if the teachers' build then fails.
 7. Every paragraph of a book with headings is in exactly one section, and the contents lead to each section once.
 8. A section that's listed for a word has it as often as it says, and its link lands on the word.
-9. Each answer has one blank in the students' book, where the answer stood, and the text around it is all there, in order.
+9. Each answer has one whole blank in the students' book, where the answer stood, and the text around it is all there, in order.
 10. What an answer says, and how long it is, make no difference to the students' pages.
 11. Each row of a table is one line, so no book takes its audience from another.
 
 ## Answers
 - A teachers' passage that opens with `[[=` is an answer. Students get `_____` in its place. Teachers get it in single square brackets, without that `=` or spaces of any kind at its ends, and `[]` if it's empty.
-- An answer doesn't end its paragraph, which is cut and linked to as if it had been typed that way, with no styling.
+- An answer doesn't end its paragraph, which is shown and linked to as if it had been typed that way, with no styling. A page never ends inside a blank, though it can inside typed underscores, or a teacher's answer in brackets.
 - An excerpt stops at an answer's marks, without spaces of any kind beside them. Dots stand for whatever else the reading page has in that paragraph, even just a blank or a bracket, so teachers get "…зуун…" from `[[=зуун]]` alone on its line.
 - An answer's marks separate words, and teachers can look up its words.
 - In both editions, a word inside an answer or touching its marks is listed and counted, but that use doesn't make it a known word. That includes a heading's last word, and one with only invisible characters between it and the marks.
@@ -45,7 +42,7 @@
 - As few endings come off as will leave a known word, longest first, and then the same is tried on that word. Endings of one length are tried in the table's order. Words whose replacements lead in a circle are listed under the first of them in Unicode's order.
 - Books with the word in their title rank first. Then they go by uses of the word, divided by the book's length plus the average length, in whole words. Ties, and shelves, are in order of title, and equal titles keep the catalog's order.
 - The excerpt is from the first occurrence that has the most text around it that can be quoted, up to 80 bytes on each side. In a book with headings, it's chosen within the best section. It never crosses a line break or a mark.
-- A paragraph that's too long for a page is cut after a space of any kind, or else between words. A word that doesn't fit beside its book's title stops the build.
+- A paragraph that's too long for a page is cut after a space of any kind, or else as late as it can be outside a word, a blank or a run of the digits 0 to 9. A run that's too long for any page is cut where the page is full. A word or a blank that doesn't fit beside its book's title stops the build.
 - A line ends at LF, CR, a vertical tab or a form feed. Unicode's other separators, such as U+2028, count as spaces. The line numbers in messages about a text count only LF.
 - A mark for teachers, other than an answer's, ends the paragraph in both editions.
 - Subjects that differ only in case share a shelf. A grade is any whole number from 0, and ranges such as 3-5 are refused.

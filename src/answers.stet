@@ -48,3 +48,10 @@ pub fn is_scrap(paragraph: Paragraph, word: Span) -> Bool {
   (before, _) = unicode.split_suffix_where(paragraph.text[..word.start], words.is_invisible)
   previous.span.end == paragraph.start + before.size
 }
+
+// The blank that the byte at this offset is part of.
+pub fn blank_at(paragraph: Paragraph, offset: Size) -> Span? {
+  answer = try paragraph.answers.get(first_ending_after(paragraph, offset))
+  if not answer.is_blank or answer.span.start > paragraph.start + offset { return none }
+  Span { start: answer.span.start - paragraph.start, end: answer.span.end - paragraph.start }
+}

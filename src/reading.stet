@@ -2,8 +2,9 @@
 import markup
 import unicode
 import ./address { Address, Area }
+import ./answers
 import ./catalog { Card }
-import ./edition { Book, Level }
+import ./edition { Book, Level, Paragraph }
 import ./labels
 import ./pages { Layout, Page, Series, TooLarge }
 import ./sections
@@ -45,7 +46,7 @@ pub fn lay_out(layout: Layout, book_number: Size, book: Book) -> (List<Page>, Pa
       continue
     }
 
-    pieces = cut_to_fit(paragraph.text, room) catch e {
+    pieces = cut_to_fit(paragraph, room) catch e {
       fail TooLarge { title: series.title, bytes: layout.max_bytes - room + e.bytes }
     }
 
@@ -85,15 +86,17 @@ fn heading_row(number: Int, level: Level, text: Str) -> Html {
   }
 }
 
-// A word, or one character between words, needs this much room.
+// A word, a blank or one other character needs this much room.
 data NoRoom { bytes: Size }
 
-fn cut_to_fit(paragraph: Str, room: Int) -> List<Str> {
-  claim if succeeds { result.flat_map(piece => piece.bytes) == paragraph.bytes }
+fn cut_to_fit(paragraph: Paragraph, room: Int) -> List<Str> {
+  claim if succeeds {
+    result.flat_map(piece => piece.bytes) == paragraph.text.bytes
+  }
 
-  var pieces = List<Str>(), rest = paragraph
+  var pieces = List<Str>(), rest = paragraph.text
   while not rest.is_empty() {
-    end = first_piece_size(rest, room)
+    end = piece_size(paragraph, paragraph.text.size - rest.size, room)
     pieces.push(rest[..end])
     rest = rest[end..]
   }
@@ -101,19 +104,35 @@ fn cut_to_fit(paragraph: Str, room: Int) -> List<Str> {
   pieces
 }
 
-// A piece ends after a space if it can, and never inside a word.
-fn first_piece_size(text: Str, room: Int) -> Size {
+// A piece ends after a space if it can, and never inside a word, a blank or a number that would
+// fit.
+fn piece_size(paragraph: Paragraph, start: Size, room: Int) -> Size {
+  text = paragraph.text[start..]
   piece = longest_fit(text, room)
   if piece.size == text.size { return text.size }
   (spaced, _) = unicode.split_suffix_where(piece, char => not char.is_space())
   if not spaced.is_empty() { return spaced.size }
 
+  if answers.blank_at(paragraph, start + piece.size) is some(blank) {
+    if blank.start == start { fail NoRoom { bytes: blank.end - blank.start } }
+    return blank.start - start
+  }
+
   // One more character shows whether the piece's last word goes on.
   longer = text[..piece.size + text[piece.size..].first_chars(1).size]
   cut_word = words.spans(longer).last_where(word => word.end > piece.size)
-  end = cut_word?.start else piece.size
+  end = cut_word?.start else outside_number(text, piece.size, room)
   if end == 0 { fail NoRoom { bytes: escaped_size(smallest_piece(text)) } }
   end
+}
+
+const digits = ascii_set("0123456789")
+
+// Moves a cut that's inside a number back to its start, unless it's too long for any piece.
+fn outside_number(text: Str, cut: Size, room: Int) -> Size {
+  start = text[..cut].trim_end_chars(digits).size
+  size = text[start..].first_bytes(room + 1).bytes.skip(0, digits)
+  if start + size > cut and size <= room { start } else { cut }
 }
 
 // As much of the text's start as fits once it's escaped.
