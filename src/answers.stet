@@ -6,6 +6,17 @@ import ./words { Span }
 // The span is that of the blank, or of the answer with its brackets, in a passage's text.
 pub data Answer { span: Span, is_blank: Bool }
 
+// Whether this part of a passage is all between two answers, or all inside one's brackets.
+pub spec fn is_clear(answers: [Answer], start: Int, end: Int) -> Bool {
+  (any next in 0..=answers.size {
+    (next == 0 or answers[next - 1].span.end <= start)
+      and (next == answers.size or end <= answers[next].span.start)
+  })
+    or any answer in answers {
+      not answer.is_blank and answer.span.start < start and end < answer.span.end
+    }
+}
+
 // The position of the first answer that ends after this offset in the paragraph.
 fn first_ending_after(paragraph: Paragraph, offset: Size) -> Int {
   paragraph.answers.partition_point(answer => answer.span.end <= paragraph.start + offset)
@@ -14,6 +25,8 @@ fn first_ending_after(paragraph: Paragraph, offset: Size) -> Int {
 // The text around a word that an excerpt may have. It stops at the marks of any answer, without the
 // spaces beside them.
 pub fn quotable(paragraph: Paragraph, word: Span) -> Span {
+  claim is_clear(paragraph.answers, paragraph.start + result.start, paragraph.start + result.end)
+
   next = first_ending_after(paragraph, word.start)
   var start = 0, end = paragraph.text.size
   if paragraph.answers.get(next) is some(answer) {

@@ -26,6 +26,9 @@ pub fn Edition.new(library: [Book], readers: Audience) -> Edition {
   }
 
   claim if readers == :teachers { result.books == library.map(for_teachers) }
+  claim every shown in result.books {
+    any book in library { book.card == shown.card and shown.only_quotes(book) }
+  }
 
   books = match readers {
     :students => library.filter(book => book.card.audience == :students).map(for_students)
@@ -54,9 +57,38 @@ spec fn teachers_get(passage: Passage) -> [u8] {
   }
 }
 
+pub spec fn Book.says(self, text: [u8]) -> Bool {
+  any passage in @passages { passage.text.bytes.contains(text) }
+}
+
+// Whether this text stands somewhere in the passage, clear of its blanks and brackets.
+pub spec fn has_quotable(passage: Passage, text: [u8]) -> Bool {
+  text.size > 0 and any start: Size {
+    appears_at(passage.text.bytes, text, start)
+      and answers.is_clear(passage.answers, start, start + text.size)
+  }
+}
+
+// Whether all that can be quoted from the edition's book is in one passage of the library's.
+pub spec fn Book.only_quotes(self, original: Book) -> Bool {
+  every passage in @passages {
+    every text: [u8] {
+      if has_quotable(passage, text) { original.says(text) }
+    }
+  }
+}
+
+// What a part that's yet to be joined has of the book's own text.
+spec fn own_text(part: Passage) -> [u8] {
+  if not part.is_answer { return part.text.bytes }
+  if part.audience == :students or part.text.size < 2 { return [] }
+  part.text.bytes[1..part.text.size - 1]
+}
+
 const blank = Passage { audience: :students, text: "_____", is_answer: true }
 
 fn for_students(book: Book) -> Book {
+  claim result.only_quotes(book)
   claim result.card == book.card
   claim all_text(result.passages) == book.passages.flat_map(passage => students_get(passage))
   claim if has_no_answer(book.passages) {
@@ -96,6 +128,7 @@ pub proof fn students_cannot_tell(one: Book, other: Book) {
 }
 
 fn for_teachers(book: Book) -> Book {
+  claim result.only_quotes(book)
   claim result.card == book.card
   claim all_text(result.passages) == book.passages.flat_map(passage => teachers_get(passage))
   claim if has_no_answer(book.passages) { result == book }
@@ -123,6 +156,14 @@ fn join_answers(shown: [Passage]) -> List<Passage> {
     any part in shown { part.audience == passage.audience }
   }
 
+  claim every passage in result {
+    every text: [u8] {
+      if has_quotable(passage, text) {
+        any part in shown { own_text(part).contains(text) }
+      }
+    }
+  }
+
   // Text is never joined across a teachers' passage.
   claim every at in 1..shown.size {
     shown[at - 1].is_answer
@@ -134,6 +175,19 @@ fn join_answers(shown: [Passage]) -> List<Passage> {
   for at, passage in shown {
     invariant all_text(joined) == all_text(shown[..at])
     invariant if has_no_answer(shown) { joined == shown[..at] }
+    invariant every whole in joined { has_answers_inside(whole) }
+    invariant if at > 0 and shown[at - 1].is_answer {
+      joined.last() is some(whole) and is_at_mark(whole)
+    }
+
+    invariant every whole in joined {
+      every text: [u8] {
+        if has_quotable(whole, text) {
+          any part in shown { own_text(part).contains(text) }
+        }
+      }
+    }
+
     invariant every done in 1..at {
       shown[done - 1].is_answer
         or shown[done].is_answer
@@ -156,7 +210,24 @@ fn join_answers(shown: [Passage]) -> List<Passage> {
   joined
 }
 
+spec fn has_answers_inside(whole: Passage) -> Bool {
+  every answer in whole.answers { answer.span.end <= whole.text.size }
+}
+
+// Whether nothing has been added since the last answer, or since the start.
+spec fn is_at_mark(whole: Passage) -> Bool {
+  (whole.answers.last()?.span.end else 0) == whole.text.size
+}
+
 fn append(edit whole: Passage, part: Passage) {
+  proved require has_answers_inside(whole) and (part.is_answer or is_at_mark(whole))
+  claim has_answers_inside(whole) and (is_at_mark(whole) or not part.is_answer)
+  claim every text: [u8] {
+    if has_quotable(whole, text) {
+      has_quotable(old whole, text) or own_text(part).contains(text)
+    }
+  }
+
   if part.is_answer {
     span = Span { start: whole.text.size, end: whole.text.size + part.text.size }
     whole.answers.push(Answer { span, is_blank: part.audience is :students })
@@ -214,6 +285,13 @@ pub fn Book.paragraphs(self) -> List<Paragraph> {
   }
 
   claim every paragraph in result {
+    any passage in @passages {
+      appears_at(passage.text, paragraph.text, paragraph.start)
+        and paragraph.answers == passage.answers
+    }
+  }
+
+  claim every paragraph in result {
     not paragraph.text.has('\n') and not paragraph.text.has('\r')
   }
 
@@ -230,7 +308,10 @@ pub fn Book.paragraphs(self) -> List<Paragraph> {
   var found = List<Paragraph>()
   for at, passage in @passages {
     var offset = 0
-    for number, line in lines(passage.text) {
+    own_lines = lines(passage.text)
+    for number, line in own_lines {
+      invariant offset == own_lines[..number].sum(done => done.size + 1)
+
       if not line.is_blank() {
         parsed = parse_line(line, starts_line(@passages, at, number))
         found.push(Paragraph { ..parsed, start: offset + parsed.start, answers: passage.answers })
@@ -273,15 +354,18 @@ fn starts_line(passages: [Passage], at: Size, number: Size) -> Bool {
 
 fn parse_line(line: Str, can_be_heading: Bool) -> Paragraph {
   claim result.keeps(line) and line.contains(result.text)
+  claim appears_at(line, result.text, result.start)
 
   if can_be_heading {
     for level in Level.all {
       name = line.strip_prefix(level.prefix) else continue
-      (spaces, _) = unicode.split_prefix_where(name, Char.is_space)
-      return Paragraph { text: unicode.trim(name), level, start: level.prefix.size + spaces.size }
+      text = unicode.trim(name)
+      indent = name.find_bytes(text) else panic("it was trimmed from `name`")
+      return Paragraph { text, level, start: level.prefix.size + indent }
     }
   }
 
+  prove appears_at(line, line.trim(), line.size - line.trim_start().size)
   Paragraph { text: line.trim(), start: line.size - line.trim_start().size }
 }
 
@@ -292,8 +376,17 @@ fn lines(text: Str) -> List<Str> {
     text.contains(line) and not line.has('\n') and not line.has('\r')
   }
 
+  claim every at, line in result {
+    appears_at(text, line, result[..at].sum(done => done.size + 1))
+  }
+
   var found = List<Str>(), start = 0
   loop {
+    invariant start == found.sum(done => done.size + 1)
+    invariant every at, line in found {
+      appears_at(text, line, found[..at].sum(done => done.size + 1))
+    }
+
     invariant found.flat_map(line => line.bytes)
       == text.bytes[..start].filter(byte => not line_breaks.has(byte))
     invariant every line in found {

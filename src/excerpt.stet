@@ -1,7 +1,7 @@
 // A short passage around one occurrence of a word.
 import unicode
 import ./answers
-import ./edition { Paragraph }
+import ./edition { Book, Paragraph }
 import ./words { Span }
 
 // About 40 Cyrillic letters.
@@ -9,14 +9,19 @@ const context_bytes = 80
 
 pub data Excerpt { before: Str, word: Str, after: Str }
 
+spec fn Excerpt.bytes(self) -> [u8] { @before.bytes + @word.bytes + @after.bytes }
+
 pub fn around(paragraph: Paragraph, span: Span) -> Excerpt {
   claim result.word == paragraph.text[span.start..span.end]
   claim paragraph.text[..span.start].ends_with(result.before)
   claim paragraph.text[span.end..].starts_with(result.after)
   claim result.before.size <= 80 and result.after.size <= 80
-
-  // Nobody is shown a sentence that the book doesn't have.
-  claim paragraph.text.bytes.contains(result.before.bytes + result.word.bytes + result.after.bytes)
+  claim appears_at(paragraph.text, result.bytes(), span.start - result.before.size)
+  claim answers.is_clear(
+    paragraph.answers,
+    paragraph.start + span.start - result.before.size,
+    paragraph.start + span.end + result.after.size,
+  )
 
   quotable = answers.quotable(paragraph, span)
   before = last_words(paragraph.text[quotable.start..span.start])
@@ -28,6 +33,26 @@ pub fn around(paragraph: Paragraph, span: Span) -> Excerpt {
     span.start - before.size,
   )
   Excerpt { before, word, after }
+}
+
+// Nobody is shown a sentence that the book doesn't have. `Edition.new` claims `only_quotes` of each
+// book, so in either edition an excerpt is an exact piece of one passage of the library's own book.
+pub proof fn is_exact(original: Book, shown: Book, paragraph: Paragraph, span: Span) {
+  require shown.only_quotes(original)
+  require shown.paragraphs() returns _ and shown.paragraphs().has(paragraph)
+  require span.start < span.end and around(paragraph, span) returns _
+  claim original.says(around(paragraph, span).bytes())
+
+  quoted = around(paragraph, span)
+  start = span.start - quoted.before.size
+  prove appears_at(paragraph.text, quoted.bytes(), start)
+  prove every passage in shown.passages {
+    if appears_at(passage.text, paragraph.text, paragraph.start) {
+      appears_at(passage.text, quoted.bytes(), paragraph.start + start)
+    }
+  }
+
+  prove any passage in shown.passages { edition.has_quotable(passage, quoted.bytes()) }
 }
 
 // These two only cut at a space, so an excerpt never shows part of a word.
