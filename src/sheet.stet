@@ -17,6 +17,12 @@ pub fn rows<T: csv.Csv + Owned>(text: Str) -> List<(Int, T)> {
 }
 
 fn decode<T: csv.Csv + Owned>(text: Str, separator: csv.Separator) -> List<(Int, T)> {
+  claim before csv.Reader.decode(source, _) {
+    every cell in source.row {
+      every byte in cell.bytes { not line_breaks.has(byte) }
+    }
+  }
+
   // The header is a row too, but `named_reader` reads it unchecked.
   var header = csv.reader(text, separator)
   _ = next_row(edit header)
