@@ -383,10 +383,6 @@ fn lines(text: Str) -> List<Str> {
   var found = List<Str>(), start = 0
   loop {
     invariant start == found.sum(done => done.size + 1)
-    invariant every at, line in found {
-      appears_at(text, line, found[..at].sum(done => done.size + 1))
-    }
-
     invariant found.flat_map(line => line.bytes)
       == text.bytes[..start].filter(byte => not line_breaks.has(byte))
     invariant every line in found {

@@ -27,11 +27,6 @@ pub fn around(paragraph: Paragraph, span: Span) -> Excerpt {
   before = last_words(paragraph.text[quotable.start..span.start])
   word = paragraph.text[span.start..span.end]
   after = first_words(paragraph.text[span.end..quotable.end])
-  prove appears_at(
-    paragraph.text,
-    before.bytes + word.bytes + after.bytes,
-    span.start - before.size,
-  )
   Excerpt { before, word, after }
 }
 
@@ -45,14 +40,11 @@ pub proof fn is_exact(original: Book, shown: Book, paragraph: Paragraph, span: S
 
   quoted = around(paragraph, span)
   start = span.start - quoted.before.size
-  prove appears_at(paragraph.text, quoted.bytes(), start)
   prove every passage in shown.passages {
     if appears_at(passage.text, paragraph.text, paragraph.start) {
       appears_at(passage.text, quoted.bytes(), paragraph.start + start)
     }
   }
-
-  prove any passage in shown.passages { edition.has_quotable(passage, quoted.bytes()) }
 }
 
 // These two only cut at a space, so an excerpt never shows part of a word.

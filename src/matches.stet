@@ -78,9 +78,21 @@ pub fn occurrences(paragraphs: [Paragraph]) -> List<Occurrence> {
 
   var found = List<Occurrence>()
   for number, paragraph in paragraphs {
+    invariant every done in 0..number {
+      every span: Span {
+        if words.is_whole_word(paragraphs[done].text, span) {
+          any each in found { each.paragraph == done and each.span == span }
+        }
+      }
+    }
+
     spans = words.spans(paragraph.text)
     var quotable = Span { start: 0, end: 0 }
     for at, span in spans {
+      invariant every done in spans[..at] {
+        any each in found { each.paragraph == number and each.span == done }
+      }
+
       invariant if found.last() is some(last) {
         if at == 0 {
           last.paragraph < number
@@ -89,6 +101,7 @@ pub fn occurrences(paragraphs: [Paragraph]) -> List<Occurrence> {
         }
       }
 
+      // The words between two marks share this, so its ends are only looked for once.
       if span.end > quotable.end { quotable = answers.quotable(paragraph, span) }
       found.push(Occurrence { paragraph: number, span, quality: excerpt.quality(quotable, span) })
     }
