@@ -3,8 +3,12 @@ import unicode
 import ./edition { Paragraph }
 import ./words { Span }
 
-// The span is that of the blank, or of the answer with its brackets, in a passage's text.
-pub data Answer { span: Span, is_blank: Bool }
+pub data Answer {
+  span: Span,  // of the blank, or of the answer with its brackets, in a passage's text
+  is_blank: Bool,
+  spaces_before: Size,  // in bytes
+  spaces_after: Size = 0,
+}
 
 // Whether this part of a passage is all between two answers, or all inside one's brackets.
 pub spec fn is_clear(answers: [Answer], start: Int, end: Int) -> Bool {
@@ -35,14 +39,11 @@ pub fn quotable(paragraph: Paragraph, word: Span) -> Span {
       return Span { start: opening + 1, end: answer.span.end - paragraph.start - 1 }
     }
 
-    if opening < end {
-      end = unicode.split_suffix_where(paragraph.text[..opening], Char.is_space).0.size
-    }
+    if opening < end { end = opening - answer.spaces_before }
   }
 
   if paragraph.answers.get(next - 1) is some(answer) and answer.span.end > paragraph.start {
-    closing = answer.span.end - paragraph.start
-    start = closing + unicode.split_prefix_where(paragraph.text[closing..], Char.is_space).0.size
+    start = answer.span.end - paragraph.start + answer.spaces_after
   }
 
   Span { start, end }

@@ -204,6 +204,8 @@ fn join_answers(shown: [Passage]) -> List<Passage> {
       joined.push(Passage { audience: passage.audience, text: "" })
     }
 
+    // This step shortens the search for the first invariant.
+    prove all_text(joined) == all_text(shown[..at])
     append(edit joined[joined.size - 1], passage)
   }
 
@@ -221,6 +223,7 @@ spec fn is_at_mark(whole: Passage) -> Bool {
 
 fn append(edit whole: Passage, part: Passage) {
   proved require has_answers_inside(whole) and (part.is_answer or is_at_mark(whole))
+  claim whole.text.bytes == (old whole).text.bytes + part.text.bytes
   claim has_answers_inside(whole) and (is_at_mark(whole) or not part.is_answer)
   claim every text: [u8] {
     if has_quotable(whole, text) {
@@ -230,7 +233,10 @@ fn append(edit whole: Passage, part: Passage) {
 
   if part.is_answer {
     span = Span { start: whole.text.size, end: whole.text.size + part.text.size }
-    whole.answers.push(Answer { span, is_blank: part.audience is :students })
+    spaces_before = unicode.split_suffix_where(whole.text, Char.is_space).1.size
+    whole.answers.push(Answer { span, is_blank: part.audience is :students, spaces_before })
+  } else if edit whole.answers.last() is some(answer) {
+    answer.spaces_after = unicode.split_prefix_where(part.text, Char.is_space).0.size
   }
 
   whole.text.add(part.text)

@@ -64,6 +64,7 @@ fn is_not_space(char: Char) -> Bool { not char.is_space() }
 
 // How good an excerpt this occurrence would make. A word with text on both sides says more than one
 // in a heading or a list.
-pub fn quality(quotable: Span, span: Span) -> Int {
+pub fn quality(paragraph: Paragraph, span: Span) -> Int {
+  quotable = answers.quotable(paragraph, span)
   min(span.start - quotable.start, context_bytes) + min(quotable.end - span.end, context_bytes)
 }

@@ -1,5 +1,4 @@
 // Where one book uses a word: how often, in which sections, and which occurrence to quote.
-import ./answers
 import ./edition { Book, Paragraph }
 import ./excerpt
 import ./sections { Section }
@@ -87,7 +86,6 @@ pub fn occurrences(paragraphs: [Paragraph]) -> List<Occurrence> {
     }
 
     spans = words.spans(paragraph.text)
-    var quotable = Span { start: 0, end: 0 }
     for at, span in spans {
       invariant every done in spans[..at] {
         any each in found { each.paragraph == number and each.span == done }
@@ -101,9 +99,7 @@ pub fn occurrences(paragraphs: [Paragraph]) -> List<Occurrence> {
         }
       }
 
-      // The words between two marks share this, so its ends are only looked for once.
-      if span.end > quotable.end { quotable = answers.quotable(paragraph, span) }
-      found.push(Occurrence { paragraph: number, span, quality: excerpt.quality(quotable, span) })
+      found.push(Occurrence { paragraph: number, span, quality: excerpt.quality(paragraph, span) })
     }
   }
 
