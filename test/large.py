@@ -59,6 +59,7 @@ def crawl(folder):
         data = Path(folder, path).read_bytes()
         assert len(data) <= MAX_BYTES, f"{folder}/{path} is too large"
         assert folder == "staff" or b"secret" not in data, f"{path} has teachers' material"
+        assert not re.search(rb"<q>[^\n]*[][_]", data), f"{path} quotes a blank or a bracket"
         for target, label in re.findall(r"href='(?:\.\./\.\./)?([^'#]*)[^>]*>([^<]*)", data.decode()):
             if path.startswith("find/") and target.startswith("words/"):
                 listed.append(label)
