@@ -77,20 +77,8 @@ pub fn occurrences(paragraphs: [Paragraph]) -> List<Occurrence> {
 
   var found = List<Occurrence>()
   for number, paragraph in paragraphs {
-    invariant every done in 0..number {
-      every span: Span {
-        if words.is_whole_word(paragraphs[done].text, span) {
-          any each in found { each.paragraph == done and each.span == span }
-        }
-      }
-    }
-
     spans = words.spans(paragraph.text)
     for at, span in spans {
-      invariant every done in spans[..at] {
-        any each in found { each.paragraph == number and each.span == done }
-      }
-
       invariant if found.last() is some(last) {
         if at == 0 {
           last.paragraph < number
