@@ -1,5 +1,6 @@
 // Who a book or a passage is for. In a text, everything between [[ and ]] is for teachers.
 import ./answers { Answer }
+import ./lines
 import ./mistake { Mistake }
 
 pub type Audience = students | teachers
@@ -11,8 +12,6 @@ pub data Passage {
   is_answer: Bool = false,
   answers: List<Answer> = [],  // those that an edition has joined into the text, in order
 }
-
-pub const line_breaks = ascii_set("\n\r\u{b}\u{c}")
 
 spec fn as_written(passage: Passage) -> [u8] {
   match passage.audience {
@@ -27,7 +26,8 @@ spec fn has_no_mark(text: Str) -> Bool { not text.contains("[[") and not text.co
 // A passage that opens with [[= is an answer, and an answer is all on one line.
 spec fn is_told_apart(passage: Passage) -> Bool {
   if passage.is_answer {
-    passage.audience == :teachers and every byte in passage.text.bytes { not line_breaks.has(byte) }
+    passage.audience == :teachers
+      and every byte in passage.text.bytes { not lines.breaks.has(byte) }
   } else {
     passage.audience == :students or passage.text.bytes.first() != '='
   }
@@ -65,7 +65,7 @@ pub fn passages(text: Str) -> List<Passage> {
     (hidden, some(after_closing)) = marked.cut_text("]]") else fail unpaired(text, rest, "[[")
     if hidden.contains("[[") { fail unpaired(text, rest, "[[") }
     answer = hidden.strip_prefix("=")
-    if answer is some(said) and said.find_in(line_breaks) is not none { fail unclosed(text, rest) }
+    if answer is some(said) and said.find_in(lines.breaks) is not none { fail unclosed(text, rest) }
     found.push(Passage {
       audience: :teachers,
       text: answer else hidden,

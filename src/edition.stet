@@ -2,8 +2,10 @@
 // material can't even affect the students' word groups, ranks or page numbers.
 import unicode
 import ./answers { Answer }
-import ./audience { Audience, Passage, line_breaks }
+import ./audience { Audience, Passage }
 import ./catalog { Card }
+import ./headings { Level }
+import ./lines
 import ./mistake { Mistake }
 import ./words { Span }
 
@@ -245,18 +247,9 @@ fn append(edit whole: Passage, part: Passage) {
 // Whether a passage goes on from the one before it. A heading ends even at an answer's mark.
 fn runs_on(shown: [Passage], at: Size) -> Bool {
   if at == 0 { return false }
-  shown[at - 1].is_answer or (shown[at].is_answer and not ends_in_heading(shown, at - 1))
-}
-
-fn ends_in_heading(passages: [Passage], at: Size) -> Bool {
-  own_lines = lines(passages[at].text)
-  last = own_lines.size - 1
-  parse_line(own_lines[last], starts_line(passages, at, last)).is_heading()
-}
-
-pub table Level | prefix: Str {
-  chapter       | "# "
-  lesson        | "## "
+  shown[at - 1].is_answer
+    or (shown[at].is_answer
+      and not headings.ends_in_heading(shown[at - 1].text, starts_line(shown, at - 1)))
 }
 
 // A heading has a level, and its text is without the # signs.
@@ -269,14 +262,10 @@ pub data Paragraph {
 
 pub fn Paragraph.is_heading(self) -> Bool { @level is not none }
 
-// Whether the paragraph is all of the line, but for a heading's prefix and the spaces at its ends.
-spec fn Paragraph.keeps(self, line: Str) -> Bool {
-  level = @level else return @text == line.trim()
-  line.strip_prefix(level.prefix) is some(rest) and @text == unicode.trim(rest)
-}
+spec fn Paragraph.keeps(self, line: Str) -> Bool { headings.keeps(@text, @level, line) }
 
 spec fn filled_lines(passages: [Passage]) -> [Str] {
-  passages.flat_map(passage => lines(passage.text).filter(line => not line.is_blank()))
+  passages.flat_map(passage => headings.filled_lines(passage.text))
 }
 
 spec fn keep_in_order(paragraphs: [Paragraph], filled: [Str]) -> Bool {
@@ -286,10 +275,6 @@ spec fn keep_in_order(paragraphs: [Paragraph], filled: [Str]) -> Bool {
 // Each line is a paragraph. None spans two passages, or the text on either side of a teachers'
 // passage would join into words and excerpts that aren't in the book.
 pub fn Book.paragraphs(self) -> List<Paragraph> {
-  claim every paragraph in result {
-    any passage in @passages { passage.text.contains(paragraph.text) }
-  }
-
   claim every paragraph in result {
     any passage in @passages {
       appears_at(passage.text, paragraph.text, paragraph.start)
@@ -303,7 +288,7 @@ pub fn Book.paragraphs(self) -> List<Paragraph> {
 
   // Only blank lines, headings' prefixes, and the spaces at the ends of lines, are left out.
   claim every passage in @passages {
-    every line in lines(passage.text) {
+    every line in lines.split(passage.text) {
       line.is_blank() or any paragraph in result { paragraph.keeps(line) }
     }
   }
@@ -313,17 +298,13 @@ pub fn Book.paragraphs(self) -> List<Paragraph> {
 
   var found = List<Paragraph>()
   for at, passage in @passages {
-    var offset = 0
-    own_lines = lines(passage.text)
-    for number, line in own_lines {
-      invariant offset == own_lines[..number].sum(done => done.size + 1)
-
-      if not line.is_blank() {
-        parsed = parse_line(line, starts_line(@passages, at, number))
-        found.push(Paragraph { ..parsed, start: offset + parsed.start, answers: passage.answers })
-      }
-
-      offset += line.size + 1
+    for line in headings.parse(passage.text, starts_line(@passages, at)) {
+      found.push(Paragraph {
+        text: line.text,
+        level: line.level,
+        start: line.start,
+        answers: passage.answers,
+      })
     }
   }
 
@@ -332,75 +313,24 @@ pub fn Book.paragraphs(self) -> List<Paragraph> {
 
 pub fn check_headings(passages: [Passage]) {
   for at, passage in passages {
-    var offset = 0
-    for number, line in lines(passage.text) {
-      paragraph = parse_line(line, starts_line(passages, at, number))
-      if paragraph.is_heading() and paragraph.text.is_blank() {
+    for line in headings.parse(passage.text, starts_line(passages, at)) {
+      if line.is_heading() and line.text.is_blank() {
         earlier_lines = passages[..at].sum(earlier => earlier.text.count("\n"))
         fail Mistake {
-          line: 1 + earlier_lines + passage.text[..offset].count("\n"),
+          line: 1 + earlier_lines + passage.text[..line.start].count("\n"),
           message: "this heading is empty",
         }
       }
-
-      offset += line.size + 1
     }
   }
 }
 
-// Whether a passage's line starts a line of the file, with at most an opening [[ before it.
-fn starts_line(passages: [Passage], at: Size, number: Size) -> Bool {
-  if number > 0 or at == 0 { return true }
+// Whether a passage starts a line of the file, with at most an opening [[ before it.
+fn starts_line(passages: [Passage], at: Size) -> Bool {
+  if at == 0 { return true }
   if passages[at].audience is :students or passages[at].is_answer { return false }
 
   // An empty passage is at the top of the file, or else between a ]] and a [[.
   last_byte = passages[at - 1].text.bytes.last() else return at == 1
-  line_breaks.has(last_byte)
-}
-
-fn parse_line(line: Str, can_be_heading: Bool) -> Paragraph {
-  claim result.keeps(line) and line.contains(result.text)
-  claim appears_at(line, result.text, result.start)
-
-  if can_be_heading {
-    for level in Level.all {
-      name = line.strip_prefix(level.prefix) else continue
-      text = unicode.trim(name)
-      indent = name.find_bytes(text) else panic("it was trimmed from `name`")
-      return Paragraph { text, level, start: level.prefix.size + indent }
-    }
-  }
-
-  prove appears_at(line, line.trim(), line.size - line.trim_start().size)
-  Paragraph { text: line.trim(), start: line.size - line.trim_start().size }
-}
-
-// This is `split_in` as a loop, since proofs can't see enough of what that returns.
-fn lines(text: Str) -> List<Str> {
-  claim result.flat_map(line => line.bytes) == text.bytes.filter(byte => not line_breaks.has(byte))
-  claim every line in result {
-    text.contains(line) and not line.has('\n') and not line.has('\r')
-  }
-
-  claim every at, line in result {
-    appears_at(text, line, result[..at].sum(done => done.size + 1))
-  }
-
-  var found = List<Str>(), start = 0
-  loop {
-    invariant start == found.sum(done => done.size + 1)
-    invariant found.flat_map(line => line.bytes)
-      == text.bytes[..start].filter(byte => not line_breaks.has(byte))
-    invariant every line in found {
-      text.contains(line) and not line.has('\n') and not line.has('\r')
-    }
-
-    end = if text[start..].find_in(line_breaks) is some(size) { start + size } else { text.size }
-    next = text[start..end]
-    prove appears_at(text, next, start)
-    prove next.bytes.filter(byte => not line_breaks.has(byte)) == next.bytes
-    found.push(next)
-    if end == text.size { return found }
-    start = end + 1
-  }
+  lines.breaks.has(last_byte)
 }

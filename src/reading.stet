@@ -4,7 +4,8 @@ import unicode
 import ./address { Address, Area }
 import ./answers
 import ./catalog { Card }
-import ./edition { Book, Level, Paragraph }
+import ./edition { Book, Paragraph }
+import ./headings { Level }
 import ./labels
 import ./pages { Layout, Page, Series, TooLarge }
 import ./sections

@@ -1,5 +1,6 @@
 // Divides a book at its headings.
-import ./edition { Level, Paragraph }
+import ./edition { Paragraph }
+import ./headings { Level }
 import ./labels
 
 // The paragraphs from `start` up to `end`.

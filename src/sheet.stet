@@ -1,6 +1,6 @@
 // Reads the tables that the librarian saves from a spreadsheet.
 import csv
-import ./audience { line_breaks }
+import ./lines
 import ./mistake { Mistake }
 
 // Returns each row with its line number. Spreadsheets separate cells by commas or by semicolons,
@@ -19,7 +19,7 @@ pub fn rows<T: csv.Csv + Owned>(text: Str) -> List<(Int, T)> {
 fn decode<T: csv.Csv + Owned>(text: Str, separator: csv.Separator) -> List<(Int, T)> {
   claim before csv.Reader.decode(source, _) {
     every cell in source.row {
-      every byte in cell.bytes { not line_breaks.has(byte) }
+      every byte in cell.bytes { not lines.breaks.has(byte) }
     }
   }
 
@@ -52,7 +52,7 @@ fn next_row(edit reader: csv.Reader) -> Bool {
     fail e
   }
 
-  if has_row and reader.row.any(cell => cell.find_in(line_breaks) is not none) {
+  if has_row and reader.row.any(cell => cell.find_in(lines.breaks) is not none) {
     fail broken_row(reader.line)
   }
 
