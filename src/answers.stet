@@ -4,13 +4,13 @@ import ./edition { Paragraph }
 import ./words { Span }
 
 pub data Answer {
-  span: Span,  // of the blank, or of the answer with its brackets, in a passage's text
+  span: Span,  // of the blank, or of the answer with its brackets, in a stretch's text
   is_blank: Bool,
   spaces_before: Size,  // in bytes
   spaces_after: Size = 0,
 }
 
-// Whether this part of a passage is all between two answers, or all inside one's brackets.
+// Whether this part of a text is all between two answers, or all inside one's brackets.
 pub spec fn is_clear(answers: [Answer], start: Int, end: Int) -> Bool {
   (any next in 0..=answers.size {
     (next == 0 or answers[next - 1].span.end <= start)
@@ -19,6 +19,13 @@ pub spec fn is_clear(answers: [Answer], start: Int, end: Int) -> Bool {
     or any answer in answers {
       not answer.is_blank and answer.span.start < start and end < answer.span.end
     }
+}
+
+// Whether `quoted` stands somewhere in the text, clear of its answers' blanks and brackets.
+pub spec fn has_quotable(text: Str, answers: [Answer], quoted: [u8]) -> Bool {
+  quoted.size > 0 and any start: Size {
+    appears_at(text.bytes, quoted, start) and is_clear(answers, start, start + quoted.size)
+  }
 }
 
 // The position of the first answer that ends after this offset in the paragraph.
@@ -51,6 +58,8 @@ pub fn quotable(paragraph: Paragraph, word: Span) -> Span {
 
 // Whether the word is inside an answer or touches its marks, and so may be only part of a word.
 pub fn is_scrap(paragraph: Paragraph, word: Span) -> Bool {
+  if paragraph.ends_at_answer and word.end == paragraph.text.size { return true }
+
   next = first_ending_after(paragraph, word.start)
   if paragraph.answers.get(next) is some(answer)
       and answer.span.start <= paragraph.start + word.end {

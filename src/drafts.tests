@@ -3,7 +3,7 @@ import random
 import unicode
 import ./audience { Audience }
 import ./catalog { Card }
-import ./edition { Book }
+import ./manuscript { Manuscript }
 import ./model
 
 // Ө is out of Unicode's order, and z is left out.
@@ -145,10 +145,10 @@ fn Draft.text(self, secret: Str) -> Text {
 }
 
 // `secret` is added to each marked passage, and on one line to each answer.
-pub fn books_of(library: [Draft], secret: Str = "") -> List<Book> {
-  List.filled_by(library.size, at => Book {
+pub fn books_of(library: [Draft], secret: Str = "") -> List<Manuscript> {
+  List.filled_by(library.size, at => Manuscript {
     card: library[at].card(at),
-    passages: audience.passages(library[at].text(secret)),
+    passages: manuscript.passages(library[at].text(secret)),
   })
 }
 

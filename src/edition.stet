@@ -2,14 +2,15 @@
 // material can't even affect the students' word groups, ranks or page numbers.
 import unicode
 import ./answers { Answer }
-import ./audience { Audience, Passage }
+import ./audience { Audience }
 import ./catalog { Card }
 import ./headings { Level }
 import ./lines
-import ./mistake { Mistake }
-import ./words { Span }
+import ./manuscript { Manuscript, Passage }
+import ./stretches { Piece, Stretch }
 
-pub data Book { card: Card, passages: List<Passage> }
+// A book as one audience sees it.
+pub data Book { card: Card, stretches: List<Stretch> }
 
 pub type Edition { pub readonly readers: Audience, pub readonly books: List<Book> }
   claim if @readers == :students {
@@ -17,11 +18,12 @@ pub type Edition { pub readonly readers: Audience, pub readonly books: List<Book
   }
 
 spec fn is_only_for_students(book: Book) -> Bool {
-  book.card.audience == :students
-    and every passage in book.passages { passage.audience == :students }
+  book.card.audience == :students and any original: Manuscript {
+    for_students(original) returns _ and book == for_students(original)
+  }
 }
 
-pub fn Edition.new(library: [Book], readers: Audience) -> Edition {
+pub fn Edition.new(library: [Manuscript], readers: Audience) -> Edition {
   claim result.readers == readers
   claim if readers == :students {
     result.books == library.filter(book => book.card.audience == :students).map(for_students)
@@ -40,245 +42,128 @@ pub fn Edition.new(library: [Book], readers: Audience) -> Edition {
   Edition { readers, books }
 }
 
-spec fn all_text(passages: [Passage]) -> [u8] { passages.flat_map(passage => passage.text.bytes) }
-
-spec fn has_no_answer(passages: [Passage]) -> Bool {
-  every passage in passages { not passage.is_answer and passage.answers.is_empty() }
+spec fn students_get(passage: Passage) -> [u8] {
+  if passage.kind == :answer { return "_____".bytes }
+  if passage.kind == :unmarked { passage.text.bytes } else { [] }
 }
 
-spec fn students_get(passage: Passage) -> [u8] {
-  if passage.is_answer { return "_____".bytes }
-  if passage.audience == :students { passage.text.bytes } else { [] }
+fn for_students(book: Manuscript) -> Book {
+  claim result.only_quotes(book)
+  claim result.card == book.card
+  claim stretches.all_text(result.stretches)
+    == book.passages.flat_map(passage => students_get(passage))
+  claim if has_no_answer(book.passages) {
+    are_just(result.stretches, book.passages.filter(passage => passage.kind == :unmarked))
+  }
+
+  proof students_get_each_piece(book.passages)
+  Book { card: book.card, stretches: stretches.join(book.passages.filter_map(students_piece)) }
+}
+
+fn students_piece(passage: Passage) -> Piece? {
+  match passage.kind {
+    :unmarked => :as_typed(passage.text, passage.starts_line)
+    :teachers_only => none
+    :answer => :blank
+  }
+}
+
+proof fn students_get_each_piece(passages: [Passage]) {
+  claim stretches.all_shown(passages.filter_map(students_piece))
+    == passages.flat_map(passage => students_get(passage))
+
+  if not passages.is_empty() { students_get_each_piece(passages[..passages.size - 1]) }
+}
+
+// What an answer says, and how long it is, make no difference to students.
+pub proof fn students_cannot_tell(one: Manuscript, other: Manuscript) {
+  require differ_only_in_answers(one, other)
+  claim if for_students(one) returns first {
+    if for_students(other) returns second { first == second }
+  }
+}
+
+spec fn differ_only_in_answers(one: Manuscript, other: Manuscript) -> Bool {
+  one.card == other.card
+    and one.passages.size == other.passages.size
+    and every at, passage in one.passages {
+      passage == other.passages[at]
+        or (passage.kind == :answer and other.passages[at].kind == :answer)
+    }
 }
 
 spec fn teachers_get(passage: Passage) -> [u8] {
-  if passage.is_answer {
+  if passage.kind == :answer {
     "[".bytes + unicode.trim(passage.text).bytes + "]".bytes
   } else {
     passage.text.bytes
   }
 }
 
-pub spec fn Book.says(self, text: [u8]) -> Bool {
-  any passage in @passages { passage.text.bytes.contains(text) }
-}
-
-// Whether this text stands somewhere in the passage, clear of its blanks and brackets.
-pub spec fn has_quotable(passage: Passage, text: [u8]) -> Bool {
-  text.size > 0 and any start: Size {
-    appears_at(passage.text.bytes, text, start)
-      and answers.is_clear(passage.answers, start, start + text.size)
-  }
-}
-
-// Whether all that can be quoted from the edition's book is in one passage of the library's.
-pub spec fn Book.only_quotes(self, original: Book) -> Bool {
-  every passage in @passages {
-    every text: [u8] {
-      if has_quotable(passage, text) { original.says(text) }
-    }
-  }
-}
-
-// What a part that's yet to be joined has of the book's own text.
-spec fn own_text(part: Passage) -> [u8] {
-  if not part.is_answer { return part.text.bytes }
-  if part.audience == :students or part.text.size < 2 { return [] }
-  part.text.bytes[1..part.text.size - 1]
-}
-
-const blank = Passage { audience: :students, text: "_____", is_answer: true }
-
-fn for_students(book: Book) -> Book {
+fn for_teachers(book: Manuscript) -> Book {
   claim result.only_quotes(book)
   claim result.card == book.card
-  claim all_text(result.passages) == book.passages.flat_map(passage => students_get(passage))
-  claim if has_no_answer(book.passages) {
-    result.passages == book.passages.filter(passage => passage.audience == :students)
-  }
+  claim stretches.all_text(result.stretches)
+    == book.passages.flat_map(passage => teachers_get(passage))
+  claim if has_no_answer(book.passages) { are_just(result.stretches, book.passages) }
 
-  blanked = book.passages.map(passage => if passage.is_answer { blank } else { passage })
-  shown = blanked.filter(passage => passage.audience == :students)
-  proof flat_map_same(
-    book.passages,
-    passage => students_get(passage),
-    blanked,
-    passage => students_get(passage),
-  )
-  proof filter_flat_map(
-    blanked,
-    passage => passage.audience == :students,
-    passage => students_get(passage),
-  )
-  proof flat_map_same(shown, passage => students_get(passage), shown, passage => passage.text.bytes)
-  Book { card: book.card, passages: join_answers(shown) }
+  Book { card: book.card, stretches: stretches.join(book.passages.map(teachers_piece)) }
 }
 
-// Whether the books are the same, but for what their answers say.
-spec fn Book.differs_only_in_answers(self, other: Book) -> Bool {
-  @card == other.card and @passages.size == other.passages.size and every at, passage in @passages {
-    passage == other.passages[at] or (passage.is_answer and other.passages[at].is_answer)
+fn teachers_piece(passage: Passage) -> Piece {
+  match passage.kind {
+    :unmarked | :teachers_only => :as_typed(passage.text, passage.starts_line)
+    :answer => :bracketed(unicode.trim(passage.text))
   }
 }
 
-// What an answer says, and how long it is, make no difference to students.
-pub proof fn students_cannot_tell(one: Book, other: Book) {
-  require one.differs_only_in_answers(other)
-  claim if for_students(one) returns first {
-    if for_students(other) returns second { first == second }
-  }
+spec fn has_no_answer(passages: [Passage]) -> Bool {
+  every passage in passages { passage.kind != :answer }
 }
 
-fn for_teachers(book: Book) -> Book {
-  claim result.only_quotes(book)
-  claim result.card == book.card
-  claim all_text(result.passages) == book.passages.flat_map(passage => teachers_get(passage))
-  claim if has_no_answer(book.passages) { result == book }
-
-  shown = book.passages.map(passage => if passage.is_answer { bracketed(passage) } else { passage })
-  proof flat_map_same(
-    book.passages,
-    passage => teachers_get(passage),
-    shown,
-    passage => passage.text.bytes,
-  )
-  Book { card: book.card, passages: join_answers(shown) }
+// Whether each passage is a stretch of its own, unchanged.
+spec fn are_just(joined: [Stretch], passages: [Passage]) -> Bool {
+  joined.size == passages.size
+    and every at, passage in passages { joined[at].is_just(passage.text, passage.starts_line) }
 }
 
-fn bracketed(answer: Passage) -> Passage {
-  Passage { ..answer, text: "[{unicode.trim(answer.text)}]" }
-}
-
-// Makes one passage of each answer and the text around it, and notes where the answers stand. It
-// keeps its first part's audience, which then only says whether a [[ opened it.
-fn join_answers(shown: [Passage]) -> List<Passage> {
-  claim all_text(result) == all_text(shown)
-  claim if has_no_answer(shown) { result == shown }
-  claim every passage in result {
-    any part in shown { part.audience == passage.audience }
-  }
-
-  claim every passage in result {
-    every text: [u8] {
-      if has_quotable(passage, text) {
-        any part in shown { own_text(part).contains(text) }
-      }
+// Whether all that can be quoted from the book is in one passage of its manuscript.
+pub spec fn Book.only_quotes(self, original: Manuscript) -> Bool {
+  every stretch in @stretches {
+    every quoted: [u8] {
+      if stretch.has_quotable(quoted) { original.says(quoted) }
     }
   }
-
-  // Text is never joined across a teachers' passage.
-  claim every at in 1..shown.size {
-    shown[at - 1].is_answer
-      or shown[at].is_answer
-      or any count in 0..result.size { all_text(result[..count]) == all_text(shown[..at]) }
-  }
-
-  var joined = List<Passage>()
-  for at, passage in shown {
-    invariant all_text(joined) == all_text(shown[..at])
-    invariant if has_no_answer(shown) { joined == shown[..at] }
-    invariant every whole in joined { has_answers_inside(whole) }
-    invariant if at > 0 and shown[at - 1].is_answer {
-      joined.last() is some(whole) and is_at_mark(whole)
-    }
-
-    invariant every whole in joined {
-      every text: [u8] {
-        if has_quotable(whole, text) {
-          any part in shown { own_text(part).contains(text) }
-        }
-      }
-    }
-
-    invariant every done in 1..at {
-      shown[done - 1].is_answer
-        or shown[done].is_answer
-        or any count in 0..joined.size { all_text(joined[..count]) == all_text(shown[..done]) }
-    }
-
-    if not runs_on(shown, at) {
-      // A heading keeps the place of the answer that ends it, since its last word may touch that.
-      if passage.is_answer and at > 0 {
-        mark = Passage { audience: passage.audience, text: "", is_answer: true }
-        append(edit joined[joined.size - 1], mark)
-      }
-
-      joined.push(Passage { audience: passage.audience, text: "" })
-    }
-
-    // This step shortens the search for the first invariant.
-    prove all_text(joined) == all_text(shown[..at])
-    append(edit joined[joined.size - 1], passage)
-  }
-
-  joined
-}
-
-spec fn has_answers_inside(whole: Passage) -> Bool {
-  every answer in whole.answers { answer.span.end <= whole.text.size }
-}
-
-// Whether nothing has been added since the last answer, or since the start.
-spec fn is_at_mark(whole: Passage) -> Bool {
-  (whole.answers.last()?.span.end else 0) == whole.text.size
-}
-
-fn append(edit whole: Passage, part: Passage) {
-  proved require has_answers_inside(whole) and (part.is_answer or is_at_mark(whole))
-  claim whole.text.bytes == (old whole).text.bytes + part.text.bytes
-  claim has_answers_inside(whole) and (is_at_mark(whole) or not part.is_answer)
-  claim every text: [u8] {
-    if has_quotable(whole, text) {
-      has_quotable(old whole, text) or own_text(part).contains(text)
-    }
-  }
-
-  if part.is_answer {
-    span = Span { start: whole.text.size, end: whole.text.size + part.text.size }
-    spaces_before = unicode.split_suffix_where(whole.text, Char.is_space).1.size
-    whole.answers.push(Answer { span, is_blank: part.audience is :students, spaces_before })
-  } else if edit whole.answers.last() is some(answer) {
-    answer.spaces_after = unicode.split_prefix_where(part.text, Char.is_space).0.size
-  }
-
-  whole.text.add(part.text)
-}
-
-// Whether a passage goes on from the one before it. A heading ends even at an answer's mark.
-fn runs_on(shown: [Passage], at: Size) -> Bool {
-  if at == 0 { return false }
-  shown[at - 1].is_answer
-    or (shown[at].is_answer
-      and not headings.ends_in_heading(shown[at - 1].text, starts_line(shown, at - 1)))
 }
 
 // A heading has a level, and its text is without the # signs.
 pub data Paragraph {
   text: Str,
   level: Level? = none,
-  start: Size = 0,         // where the text starts in its passage
-  answers: [Answer] = [],  // all those of its passage
+  start: Size = 0,               // where the text starts in its stretch
+  answers: [Answer] = [],        // all those of its stretch
+  ends_at_answer: Bool = false,  // it's a heading, and an answer's mark comes right after it
 }
 
 pub fn Paragraph.is_heading(self) -> Bool { @level is not none }
 
 spec fn Paragraph.keeps(self, line: Str) -> Bool { headings.keeps(@text, @level, line) }
 
-spec fn filled_lines(passages: [Passage]) -> [Str] {
-  passages.flat_map(passage => headings.filled_lines(passage.text))
+spec fn filled_lines(joined: [Stretch]) -> [Str] {
+  joined.flat_map(stretch => headings.filled_lines(stretch.text))
 }
 
 spec fn keep_in_order(paragraphs: [Paragraph], filled: [Str]) -> Bool {
   paragraphs.size == filled.size and every at, line in filled { paragraphs[at].keeps(line) }
 }
 
-// Each line is a paragraph. None spans two passages, or the text on either side of a teachers'
+// Each line is a paragraph. None spans two stretches, or the text on either side of a teachers'
 // passage would join into words and excerpts that aren't in the book.
 pub fn Book.paragraphs(self) -> List<Paragraph> {
   claim every paragraph in result {
-    any passage in @passages {
-      appears_at(passage.text, paragraph.text, paragraph.start)
-        and paragraph.answers == passage.answers
+    any stretch in @stretches {
+      appears_at(stretch.text, paragraph.text, paragraph.start)
+        and paragraph.answers == stretch.answers
     }
   }
 
@@ -287,50 +172,27 @@ pub fn Book.paragraphs(self) -> List<Paragraph> {
   }
 
   // Only blank lines, headings' prefixes, and the spaces at the ends of lines, are left out.
-  claim every passage in @passages {
-    every line in lines.split(passage.text) {
+  claim every stretch in @stretches {
+    every line in lines.split(stretch.text) {
       line.is_blank() or any paragraph in result { paragraph.keeps(line) }
     }
   }
 
   // No line is repeated or out of order.
-  claim keep_in_order(result, filled_lines(@passages))
+  claim keep_in_order(result, filled_lines(@stretches))
 
   var found = List<Paragraph>()
-  for at, passage in @passages {
-    for line in headings.parse(passage.text, starts_line(@passages, at)) {
+  for stretch in @stretches {
+    for line in headings.parse(stretch.text, stretch.starts_line) {
       found.push(Paragraph {
         text: line.text,
         level: line.level,
         start: line.start,
-        answers: passage.answers,
+        answers: stretch.answers,
+        ends_at_answer: stretch.ends_at_answer and line.start + line.text.size == stretch.text.size,
       })
     }
   }
 
   found
-}
-
-pub fn check_headings(passages: [Passage]) {
-  for at, passage in passages {
-    for line in headings.parse(passage.text, starts_line(passages, at)) {
-      if line.is_heading() and line.text.is_blank() {
-        earlier_lines = passages[..at].sum(earlier => earlier.text.count("\n"))
-        fail Mistake {
-          line: 1 + earlier_lines + passage.text[..line.start].count("\n"),
-          message: "this heading is empty",
-        }
-      }
-    }
-  }
-}
-
-// Whether a passage starts a line of the file, with at most an opening [[ before it.
-fn starts_line(passages: [Passage], at: Size) -> Bool {
-  if at == 0 { return true }
-  if passages[at].audience is :students or passages[at].is_answer { return false }
-
-  // An empty passage is at the top of the file, or else between a ]] and a [[.
-  last_byte = passages[at - 1].text.bytes.last() else return at == 1
-  lines.breaks.has(last_byte)
 }

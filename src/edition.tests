@@ -1,4 +1,5 @@
 import ./fixtures
+import ./mistake { Mistake }
 
 // Each paragraph's text, after its level if it's a heading.
 fn described(book: Book) -> List<Text> {
@@ -9,8 +10,8 @@ fn described(book: Book) -> List<Text> {
 
 fn seen_by(readers: Audience) -> List<Text> {
   library = [
-    fixtures.book("Түлхүүр", "хариу", :teachers),
-    fixtures.book("Ном", " но[[нууц]]м\r\n\r\nус\rгал"),
+    fixtures.typed("Түлхүүр", "хариу", :teachers),
+    fixtures.typed("Ном", " но[[нууц]]м\r\n\r\nус\rгал"),
   ]
   Edition(library, readers).books.map(book => described(book).join("|"))
 }
@@ -20,9 +21,8 @@ expect seen_by(:teachers) == ["хариу", "но|нууц|м|ус|гал"]
 expect described(fixtures.book("Ном", "а\u{b}б\u{c}в")) == ["а", "б", "в"]
 
 fn parsed(text: Str) -> Text {
-  book = fixtures.book("Ном", text)
-  check_headings(book.passages)
-  described(book).join("|")
+  manuscript.check_headings(manuscript.passages(text))
+  described(fixtures.book("Ном", text, :teachers)).join("|")
 }
 
 test "a heading is the rest of its line, up to any mark, trimmed" {
@@ -41,13 +41,12 @@ test "an empty heading is refused, with its line" {
 }
 
 test "an answer isn't a heading, even an empty one" {
-  check_headings(fixtures.book("Ном", "[[=# ]]\n[[=## ]]").passages)
+  manuscript.check_headings(fixtures.typed("Ном", "[[=# ]]\n[[=## ]]").passages)
 }
 
 // The paragraphs that students get, and then those that teachers get.
 fn editions(text: Str) -> List<Text> {
-  library = [fixtures.book("Ном", text)]
-  Audience.all.map(readers => described(Edition(library, readers).books[0]).join("|"))
+  Audience.all.map(readers => described(fixtures.book("Ном", text, readers)).join("|"))
 }
 
 test "an answer stays in its sentence, as a blank or in brackets" {
@@ -71,7 +70,7 @@ test "an answer ends a heading, and is never one" {
   expect editions("[[а]]# б [[=в]]") == ["# б _____", "а|# б [в]"]
 }
 
-table Piece       | text: Str {
+table Symbol      | text: Str {
   letter          | "а"
   space           | " "
   hash            | "#"
@@ -122,10 +121,10 @@ fn plainly_parsed(text: Str, readers: Audience) -> List<Text> {
   found
 }
 
-fn spelled(pieces: [Piece]) -> Text { pieces.map(piece => piece.text).join("") }
+fn spelled(symbols: [Symbol]) -> Text { symbols.map(symbol => symbol.text).join("") }
 
 test "each edition has the headings and the answers that a plain reading finds" (
-  drawn: List<(List<Piece>, List<Piece>?, Bool)>,
+  drawn: List<(List<Symbol>, List<Symbol>?, Bool)>,
 ) {
   var text = "", has_open_answer = false
   for (shown, marked, is_answer) in drawn {
@@ -142,18 +141,18 @@ test "each edition has the headings and the answers that a plain reading finds" 
   }
 
   if has_open_answer {
-    expect fixtures.book("Ном", text) fails Mistake { .. }
+    expect fixtures.typed("Ном", text) fails Mistake { .. }
     return
   }
 
-  book = fixtures.book("Ном", text)
+  book = fixtures.typed("Ном", text)
   for readers in Audience.all {
     expect described(Edition([book], readers).books[0]) == plainly_parsed(text, readers)
   }
 
   if plainly_parsed(text, :teachers).any(paragraph => paragraph.ends_with(":")) {
-    expect check_headings(book.passages) fails Mistake { .. }
+    expect manuscript.check_headings(book.passages) fails Mistake { .. }
   } else {
-    check_headings(book.passages)
+    manuscript.check_headings(book.passages)
   }
 }

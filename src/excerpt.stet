@@ -2,6 +2,7 @@
 import unicode
 import ./answers
 import ./edition { Book, Paragraph }
+import ./manuscript { Manuscript }
 import ./words { Span }
 
 // About 40 Cyrillic letters.
@@ -32,7 +33,7 @@ pub fn around(paragraph: Paragraph, span: Span) -> Excerpt {
 
 // Nobody is shown a sentence that the book doesn't have. `Edition.new` claims `only_quotes` of each
 // book, so in either edition an excerpt is an exact piece of one passage of the library's own book.
-pub proof fn is_exact(original: Book, shown: Book, paragraph: Paragraph, span: Span) {
+pub proof fn is_exact(original: Manuscript, shown: Book, paragraph: Paragraph, span: Span) {
   require shown.only_quotes(original)
   require shown.paragraphs() returns _ and shown.paragraphs().has(paragraph)
   require span.start < span.end and around(paragraph, span) returns _
@@ -40,9 +41,9 @@ pub proof fn is_exact(original: Book, shown: Book, paragraph: Paragraph, span: S
 
   quoted = around(paragraph, span)
   start = span.start - quoted.before.size
-  prove every passage in shown.passages {
-    if appears_at(passage.text, paragraph.text, paragraph.start) {
-      appears_at(passage.text, quoted.bytes(), paragraph.start + start)
+  prove every stretch in shown.stretches {
+    if appears_at(stretch.text, paragraph.text, paragraph.start) {
+      appears_at(stretch.text, quoted.bytes(), paragraph.start + start)
     }
   }
 }

@@ -1,9 +1,10 @@
 // Small libraries for the tests of several modules.
 import ./audience { Audience }
 import ./catalog { Card }
-import ./edition { Book }
+import ./edition { Book, Edition }
+import ./manuscript { Manuscript }
 
-pub fn book(title: Str, text: Str, readers: Audience = :students) -> Book {
+pub fn typed(title: Str, text: Str, readers: Audience = :students) -> Manuscript {
   card = Card {
     file: "{title}.txt",
     title,
@@ -13,5 +14,10 @@ pub fn book(title: Str, text: Str, readers: Audience = :students) -> Book {
     audience: readers,
   }
 
-  Book { card, passages: audience.passages(text) }
+  Manuscript { card, passages: manuscript.passages(text) }
+}
+
+// A students' book, as it is in these readers' edition.
+pub fn book(title: Str, text: Str, readers: Audience = :students) -> Book {
+  Edition([typed(title, text)], readers).books[0]
 }

@@ -1,5 +1,4 @@
 import ./audience { Audience }
-import ./edition { Edition }
 import ./fixtures { book }
 import ./model
 
@@ -121,7 +120,7 @@ test "sections are ranked as the plain model ranks them" (sketches: List<Sketch>
 
 // The headword of another book's номын, in a library that also has this text.
 fn headword_beside(text: Str, readers: Audience) -> Text {
-  entries = entries_of(Edition([book("А", "номын"), book("Б", text)], readers).books)
+  entries = entries_of([book("А", "номын", readers), book("Б", text, readers)])
   entries.first_where(entry => entry.forms.has("номын"))?.headword else panic("a text has it")
 }
 

@@ -1,14 +1,13 @@
 // Reads the librarian's folder.
 import io
 import ./alphabet { Alphabet }
-import ./audience { Passage }
 import ./catalog
-import ./edition { Book }
 import ./forms { Forms }
+import ./manuscript { Manuscript, Passage }
 import ./mistake { Mistake }
 
 // The books are in order of their titles.
-pub data Library { alphabet: Alphabet, forms: Forms, books: List<Book> }
+pub data Library { alphabet: Alphabet, forms: Forms, books: List<Manuscript> }
 
 pub data BadFile { path: Text, mistake: Mistake }
 
@@ -25,7 +24,8 @@ pub fn read(path: Path) -> Library {
   word_forms = parse_file(folder, "forms.csv", Forms.parse)
   cards = parse_file(folder, "books.csv", catalog.parse)
 
-  var books = cards.map(card => Book { card, passages: parse_file(folder, card.file, parse_text) })
+  var books =
+    cards.map(card => Manuscript { card, passages: parse_file(folder, card.file, parse_text) })
   books.sort_by(book => letters.sort_key(book.card.title))
   Library { alphabet: letters, forms: word_forms, books }
 }
@@ -43,7 +43,7 @@ fn parse_text(text: Str) -> List<Passage> {
     fail Mistake { line: 1, message: "this isn't plain text: save it as UTF-8" }
   }
 
-  passages = audience.passages(text)
-  edition.check_headings(passages)
+  passages = manuscript.passages(text)
+  manuscript.check_headings(passages)
   passages
 }

@@ -1,7 +1,6 @@
 import html
 import ./audience { Audience }
 import ./drafts { Word }
-import ./edition { Edition }
 import ./fixtures
 import ./words
 
@@ -52,7 +51,7 @@ test "a link to a place leads to the block that has it" {
 
 // The text of each paragraph on a book's pages.
 fn blocks_of(title: Str, text: Str, max_bytes: Size, readers: Audience = :students) -> List<Text> {
-  book = Edition([fixtures.book(title, text)], readers).books[0]
+  book = fixtures.book(title, text, readers)
   (laid_out, _) = lay_out(Layout { readers, max_bytes }, 0, book)
   all_html = laid_out.map(page => page.html.text()).join("")
   all_html.split_text("<p id=")[1..]

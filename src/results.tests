@@ -1,6 +1,6 @@
 import ./alphabet { Alphabet }
 import ./audience { Audience }
-import ./edition { Book, Edition }
+import ./edition { Book }
 import ./fixtures
 import ./forms { Forms }
 
@@ -106,7 +106,7 @@ test "an excerpt is chosen and cut as if the text ended at each answer, but for 
   opening = if at > 0 or uses[at].before > 80 { "…" } else { "" }
   closing = if at < uses.size - 1 or uses[at].after > 80 { "…" } else { "" }
 
-  book = fixtures.book("А", "[[=1]] 2\r\n  {line} \n3 [[=4]]")
-  (_, saved) = built(Edition([book], readers).books)
+  book = fixtures.book("А", "[[=1]] 2\r\n  {line} \n3 [[=4]]", readers)
+  (_, saved) = built([book])
   expect saved[0].html.text().contains("<br>{opening}<q>{before}<b>ном</b>{after}</q>{closing}</p>")
 }

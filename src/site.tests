@@ -6,6 +6,7 @@ import unicode
 import ./audience { Audience }
 import ./drafts { Draft, Gap, Line, Seen, alphabet_text, books_of, random_draft, rules, seen_by }
 import ./fixtures
+import ./manuscript { Manuscript }
 import ./model
 import ./words
 
@@ -36,7 +37,7 @@ fn Expected.headwords_in(self, line: Line) -> List<Text> {
 
 data Site { files: Map<Text, Text> }
 
-fn site_for(readers: Audience, books: [Book], max_bytes: Size) -> Site {
+fn site_for(readers: Audience, books: [Manuscript], max_bytes: Size) -> Site {
   var files = Map<Text, Text>()
   word_forms = Forms.parse(rules.csv())
   build(Edition(books, readers), Alphabet.parse(alphabet_text), word_forms, max_bytes, made => {
@@ -255,7 +256,7 @@ fn check_rules(library: [Draft], max_bytes: Size) {
   site_for(:teachers, books_of(library), max_bytes).check_edition(:teachers, library, max_bytes)
 
   // Whatever the teachers' material says, the students' pages are the same to the byte.
-  guide = fixtures.book("Түлхүүр", "аа аө өа өө нууц", :teachers)
+  guide = fixtures.typed("Түлхүүр", "аа аө өа өө нууц", :teachers)
   expect site_for(
     :students,
     [guide] + books_of(library, secret: " нууц\nаа\n# аө\n## өа"),
@@ -284,7 +285,7 @@ test "so does one that overflows its letters, words, paragraphs and shelves" {
 test "a section's link lands on the word, even far into a long paragraph" {
   site = site_for(
     :students,
-    [fixtures.book("Ном", "# 1\n{"2 ".repeat(2000)}өө {"3 ".repeat(2000)}өө")],
+    [fixtures.typed("Ном", "# 1\n{"2 ".repeat(2000)}өө {"3 ".repeat(2000)}өө")],
     1500,
   )
   [word] = site.words_below("index.html", "") else panic("there's one word")

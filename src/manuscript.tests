@@ -1,10 +1,17 @@
 test "a marked passage can be part of a line, or several lines" {
-  expect passages("а [[б]] в[[г\nд]]").map(passage => "{passage.audience}:{passage.text}")
-    == ["students:а ", "teachers:б", "students: в", "teachers:г\nд", "students:"]
+  expect passages("а [[б]] в[[г\nд]]").map(passage => "{passage.kind}:{passage.text}")
+    == ["unmarked:а ", "teachers_only:б", "unmarked: в", "teachers_only:г\nд", "unmarked:"]
 }
 
-expect passages("а [1]") == [Passage { audience: :students, text: "а [1]" }]
-expect passages("[ [1,2],[3,4] ]") == [Passage { audience: :students, text: "[ [1,2],[3,4] ]" }]
+expect passages("а [1]") == [Passage { kind: :unmarked, text: "а [1]", starts_line: true }]
+
+expect passages("[ [1,2],[3,4] ]")
+  == [Passage { kind: :unmarked, text: "[ [1,2],[3,4] ]", starts_line: true }]
+
+test "a passage starts a line if nothing but its own [[ comes before it there" {
+  found = passages("[[а]][[б]]в\n[[г\n]]д\r[[=е]]\n [[ё]]").filter(passage => passage.starts_line)
+  expect found.map(passage => passage.text) == ["", "а", "г\n"]
+}
 
 test "a mistyped mark is refused, with its line" {
   mistyped = each("[[б", "[б]]", "[[б]\n[[в]]", "[ [б]]", "[[б [[в]] г]]", "]]б[[")
@@ -17,9 +24,8 @@ test "a mark with a third bracket against it is refused, with its line" {
 }
 
 test "only [[= opens an answer" {
-  found = passages("=а[[= б ]]=[[=]][[ =в]][[==г]]").filter(passage => passage.is_answer)
+  found = passages("=а[[= б ]]=[[=]][[ =в]][[==г]]").filter(passage => passage.kind is :answer)
   expect found.map(passage => passage.text) == [" б ", "", "=г"]
-  expect found.all(passage => passage.audience is :teachers)
 }
 
 test "an answer that doesn't close on its line is refused, with the line where it opens" {
