@@ -1,10 +1,10 @@
 // Where the answers stand in an edition's text. Their blanks and brackets aren't in the book.
-import unicode
-import ./edition { Paragraph }
 import ./words { Span }
 
+// An excerpt leaves out the spaces beside an answer. They're measured once and kept here, since
+// otherwise a long run of them would be scanned again for each word of the paragraph.
 pub data Answer {
-  span: Span,  // of the blank, or of the answer with its brackets, in a stretch's text
+  span: Span,  // of the blank, or of the answer with its brackets
   is_blank: Bool,
   spaces_before: Size,  // in bytes
   spaces_after: Size = 0,
@@ -28,53 +28,18 @@ pub spec fn has_quotable(text: Str, answers: [Answer], quoted: [u8]) -> Bool {
   }
 }
 
-// The position of the first answer that ends after this offset in the paragraph.
-fn first_ending_after(paragraph: Paragraph, offset: Size) -> Int {
-  paragraph.answers.partition_point(answer => answer.span.end <= paragraph.start + offset)
-}
-
-// The text around a word that an excerpt may have. It stops at the marks of any answer, without the
-// spaces beside them.
-pub fn quotable(paragraph: Paragraph, word: Span) -> Span {
-  claim is_clear(paragraph.answers, paragraph.start + result.start, paragraph.start + result.end)
-
-  next = first_ending_after(paragraph, word.start)
-  var start = 0, end = paragraph.text.size
-  if paragraph.answers.get(next) is some(answer) {
-    opening = answer.span.start - paragraph.start
-    if not answer.is_blank and opening < word.start {
-      return Span { start: opening + 1, end: answer.span.end - paragraph.start - 1 }
+// The answers that stand in one part of their text, with offsets from that part's start.
+pub fn within(answers: [Answer], part: Span) -> List<Answer> {
+  claim every start: Size, end: Int {
+    if part.start + end <= part.end and is_clear(result, start, end) {
+      is_clear(answers, part.start + start, part.start + end)
     }
-
-    if opening < end { end = opening - answer.spaces_before }
   }
 
-  if paragraph.answers.get(next - 1) is some(answer) and answer.span.end > paragraph.start {
-    start = answer.span.end - paragraph.start + answer.spaces_after
-  }
-
-  Span { start, end }
-}
-
-// Whether the word is inside an answer or touches its marks, and so may be only part of a word.
-pub fn is_scrap(paragraph: Paragraph, word: Span) -> Bool {
-  if paragraph.ends_at_answer and word.end == paragraph.text.size { return true }
-
-  next = first_ending_after(paragraph, word.start)
-  if paragraph.answers.get(next) is some(answer)
-      and answer.span.start <= paragraph.start + word.end {
-    return true
-  }
-
-  // A soft hyphen after the marks isn't in the word, but doesn't set it apart either.
-  previous = paragraph.answers.get(next - 1) else return false
-  (before, _) = unicode.split_suffix_where(paragraph.text[..word.start], words.is_invisible)
-  previous.span.end == paragraph.start + before.size
-}
-
-// The blank that the byte at this offset is part of.
-pub fn blank_at(paragraph: Paragraph, offset: Size) -> Span? {
-  answer = try paragraph.answers.get(first_ending_after(paragraph, offset))
-  if not answer.is_blank or answer.span.start > paragraph.start + offset { return none }
-  Span { start: answer.span.start - paragraph.start, end: answer.span.end - paragraph.start }
+  first = answers.partition_point(answer => answer.span.end <= part.start)
+  after_last = answers.partition_point(answer => answer.span.start < part.end)
+  answers[first..after_last].map(answer => Answer {
+    ..answer,
+    span: answer.span.relative_to(part.start),
+  })
 }

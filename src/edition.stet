@@ -1,16 +1,14 @@
 // What one audience may see of the library. Pages are made from an Edition alone, so teachers'
 // material can't even affect the students' word groups, ranks or page numbers.
 import unicode
-import ./answers { Answer }
 import ./audience { Audience }
 import ./catalog { Card }
-import ./headings { Level }
-import ./lines
 import ./manuscript { Manuscript, Passage }
+import ./paragraphs { Paragraph }
 import ./stretches { Piece, Stretch }
 
 // A book as one audience sees it.
-pub data Book { card: Card, stretches: List<Stretch> }
+pub data Book { card: Card, paragraphs: List<Paragraph> }
 
 pub type Edition { pub readonly readers: Audience, pub readonly books: List<Book> }
   claim if @readers == :students {
@@ -48,16 +46,21 @@ spec fn students_get(passage: Passage) -> [u8] {
 }
 
 fn for_students(book: Manuscript) -> Book {
+  claim result.card == book.card and result.paragraphs == paragraphs.divide(students_text(book))
   claim result.only_quotes(book)
-  claim result.card == book.card
-  claim stretches.all_text(result.stretches)
-    == book.passages.flat_map(passage => students_get(passage))
+
+  Book { card: book.card, paragraphs: paragraphs.divide(students_text(book)) }
+}
+
+fn students_text(book: Manuscript) -> List<Stretch> {
+  claim stretches.all_text(result) == book.passages.flat_map(passage => students_get(passage))
+  claim only_quote(result, book)
   claim if has_no_answer(book.passages) {
-    are_just(result.stretches, book.passages.filter(passage => passage.kind == :unmarked))
+    are_just(result, book.passages.filter(passage => passage.kind == :unmarked))
   }
 
   proof students_get_each_piece(book.passages)
-  Book { card: book.card, stretches: stretches.join(book.passages.filter_map(students_piece)) }
+  stretches.join(book.passages.filter_map(students_piece))
 }
 
 fn students_piece(passage: Passage) -> Piece? {
@@ -101,13 +104,25 @@ spec fn teachers_get(passage: Passage) -> [u8] {
 }
 
 fn for_teachers(book: Manuscript) -> Book {
+  claim result.card == book.card and result.paragraphs == paragraphs.divide(teachers_text(book))
   claim result.only_quotes(book)
-  claim result.card == book.card
-  claim stretches.all_text(result.stretches)
-    == book.passages.flat_map(passage => teachers_get(passage))
-  claim if has_no_answer(book.passages) { are_just(result.stretches, book.passages) }
 
-  Book { card: book.card, stretches: stretches.join(book.passages.map(teachers_piece)) }
+  Book { card: book.card, paragraphs: paragraphs.divide(teachers_text(book)) }
+}
+
+fn teachers_text(book: Manuscript) -> List<Stretch> {
+  claim stretches.all_text(result) == book.passages.flat_map(passage => teachers_get(passage))
+  claim only_quote(result, book)
+  claim if has_no_answer(book.passages) { are_just(result, book.passages) }
+
+  pieces = book.passages.map(teachers_piece)
+  proof flat_map_same(
+    book.passages,
+    passage => teachers_get(passage),
+    pieces,
+    piece => piece.shown(),
+  )
+  stretches.join(pieces)
 }
 
 fn teachers_piece(passage: Passage) -> Piece {
@@ -129,70 +144,17 @@ spec fn are_just(joined: [Stretch], passages: [Passage]) -> Bool {
 
 // Whether all that can be quoted from the book is in one passage of its manuscript.
 pub spec fn Book.only_quotes(self, original: Manuscript) -> Bool {
-  every stretch in @stretches {
+  every paragraph in @paragraphs {
+    every quoted: [u8] {
+      if paragraph.has_quotable(quoted) { original.says(quoted) }
+    }
+  }
+}
+
+spec fn only_quote(joined: [Stretch], original: Manuscript) -> Bool {
+  every stretch in joined {
     every quoted: [u8] {
       if stretch.has_quotable(quoted) { original.says(quoted) }
     }
   }
-}
-
-// A heading has a level, and its text is without the # signs.
-pub data Paragraph {
-  text: Str,
-  level: Level? = none,
-  start: Size = 0,               // where the text starts in its stretch
-  answers: [Answer] = [],        // all those of its stretch
-  ends_at_answer: Bool = false,  // it's a heading, and an answer's mark comes right after it
-}
-
-pub fn Paragraph.is_heading(self) -> Bool { @level is not none }
-
-spec fn Paragraph.keeps(self, line: Str) -> Bool { headings.keeps(@text, @level, line) }
-
-spec fn filled_lines(joined: [Stretch]) -> [Str] {
-  joined.flat_map(stretch => headings.filled_lines(stretch.text))
-}
-
-spec fn keep_in_order(paragraphs: [Paragraph], filled: [Str]) -> Bool {
-  paragraphs.size == filled.size and every at, line in filled { paragraphs[at].keeps(line) }
-}
-
-// Each line is a paragraph. None spans two stretches, or the text on either side of a teachers'
-// passage would join into words and excerpts that aren't in the book.
-pub fn Book.paragraphs(self) -> List<Paragraph> {
-  claim every paragraph in result {
-    any stretch in @stretches {
-      appears_at(stretch.text, paragraph.text, paragraph.start)
-        and paragraph.answers == stretch.answers
-    }
-  }
-
-  claim every paragraph in result {
-    not paragraph.text.has('\n') and not paragraph.text.has('\r')
-  }
-
-  // Only blank lines, headings' prefixes, and the spaces at the ends of lines, are left out.
-  claim every stretch in @stretches {
-    every line in lines.split(stretch.text) {
-      line.is_blank() or any paragraph in result { paragraph.keeps(line) }
-    }
-  }
-
-  // No line is repeated or out of order.
-  claim keep_in_order(result, filled_lines(@stretches))
-
-  var found = List<Paragraph>()
-  for stretch in @stretches {
-    for line in headings.parse(stretch.text, stretch.starts_line) {
-      found.push(Paragraph {
-        text: line.text,
-        level: line.level,
-        start: line.start,
-        answers: stretch.answers,
-        ends_at_answer: stretch.ends_at_answer and line.start + line.text.size == stretch.text.size,
-      })
-    }
-  }
-
-  found
 }

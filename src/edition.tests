@@ -3,7 +3,7 @@ import ./mistake { Mistake }
 
 // Each paragraph's text, after its level if it's a heading.
 fn described(book: Book) -> List<Text> {
-  book.paragraphs().map(paragraph => {
+  book.paragraphs.map(paragraph => {
     if paragraph.level is some(level) { "{level}:{paragraph.text}" } else { "{paragraph.text}" }
   })
 }

@@ -1,8 +1,9 @@
 // A short passage around one occurrence of a word.
 import unicode
 import ./answers
-import ./edition { Book, Paragraph }
+import ./edition { Book }
 import ./manuscript { Manuscript }
+import ./paragraphs { Paragraph }
 import ./words { Span }
 
 // About 40 Cyrillic letters.
@@ -20,11 +21,11 @@ pub fn around(paragraph: Paragraph, span: Span) -> Excerpt {
   claim appears_at(paragraph.text, result.bytes(), span.start - result.before.size)
   claim answers.is_clear(
     paragraph.answers,
-    paragraph.start + span.start - result.before.size,
-    paragraph.start + span.end + result.after.size,
+    span.start - result.before.size,
+    span.end + result.after.size,
   )
 
-  quotable = answers.quotable(paragraph, span)
+  quotable = paragraph.quotable(span)
   before = last_words(paragraph.text[quotable.start..span.start])
   word = paragraph.text[span.start..span.end]
   after = first_words(paragraph.text[span.end..quotable.end])
@@ -35,17 +36,11 @@ pub fn around(paragraph: Paragraph, span: Span) -> Excerpt {
 // book, so in either edition an excerpt is an exact piece of one passage of the library's own book.
 pub proof fn is_exact(original: Manuscript, shown: Book, paragraph: Paragraph, span: Span) {
   require shown.only_quotes(original)
-  require shown.paragraphs() returns _ and shown.paragraphs().has(paragraph)
+  require shown.paragraphs.has(paragraph)
   require span.start < span.end and around(paragraph, span) returns _
   claim original.says(around(paragraph, span).bytes())
 
-  quoted = around(paragraph, span)
-  start = span.start - quoted.before.size
-  prove every stretch in shown.stretches {
-    if appears_at(stretch.text, paragraph.text, paragraph.start) {
-      appears_at(stretch.text, quoted.bytes(), paragraph.start + start)
-    }
-  }
+  prove paragraph.has_quotable(around(paragraph, span).bytes())
 }
 
 // These two only cut at a space, so an excerpt never shows part of a word.
@@ -66,6 +61,6 @@ fn is_not_space(char: Char) -> Bool { not char.is_space() }
 // How good an excerpt this occurrence would make. A word with text on both sides says more than one
 // in a heading or a list.
 pub fn quality(paragraph: Paragraph, span: Span) -> Int {
-  quotable = answers.quotable(paragraph, span)
+  quotable = paragraph.quotable(span)
   min(span.start - quotable.start, context_bytes) + min(quotable.end - span.end, context_bytes)
 }

@@ -67,9 +67,22 @@ fn parse_line(typed: Str, can_be_heading: Bool) -> Line {
   Line { text: typed.trim(), level: none, start: typed.size - typed.trim_start().size }
 }
 
+// Returns just the headings. It's called for every passage and before every answer, so it skips to
+// each line that has a #, and doesn't read the rest.
+pub fn find(text: Str, starts_line: Bool) -> List<Line> {
+  var found = List<Line>(), end = 0
+  while text[end..].find('#') is some(skipped) {
+    start = end + skipped
+    end = lines.end_of(text, start)
+    can_be_heading = if start == 0 { starts_line } else { lines.breaks.has(text[start - 1]) }
+    line = parse_line(text[start..end], can_be_heading)
+    if line.is_heading() { found.push(Line { ..line, start: start + line.start }) }
+  }
+
+  found
+}
+
 // Whether the text stops on a heading's line.
 pub fn ends_in_heading(text: Str, starts_line: Bool) -> Bool {
-  parse(text, starts_line).last() is some(line)
-    and line.is_heading()
-    and text[line.start..].find_in(lines.breaks) is none
+  find(text, starts_line).last() is some(heading) and lines.end_of(text, heading.start) == text.size
 }

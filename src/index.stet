@@ -2,10 +2,10 @@
 part proofs/index
 
 import ./alphabet { Alphabet }
-import ./answers
-import ./edition { Book, Paragraph }
+import ./edition { Book }
 import ./forms { Forms }
 import ./matches { Match, Occurrence }
+import ./paragraphs { Paragraph }
 import ./sections
 import ./words { Span }
 
@@ -42,8 +42,7 @@ spec fn cover_text(entries: [Entry], number: Int, text: Str) -> Bool {
 }
 
 pub spec fn cover_book(entries: [Entry], number: Int, book: Book) -> Bool {
-  book.paragraphs() returns _
-    and every paragraph in book.paragraphs() { cover_text(entries, number, paragraph.text) }
+  every paragraph in book.paragraphs { cover_text(entries, number, paragraph.text) }
 }
 
 pub spec fn quote_own_forms(entries: [Entry], books: [Book]) -> Bool {
@@ -136,7 +135,7 @@ fn distinct_words(books: [Book]) -> Map<Text, Bool> {
       }
     }
 
-    for paragraph in book.paragraphs() { add_words(edit found, paragraph) }
+    for paragraph in book.paragraphs { add_words(edit found, paragraph) }
   }
 
   found
@@ -152,7 +151,7 @@ fn add_words(edit found: Map<Text, Bool>, paragraph: Paragraph) {
 
   for span in words.spans(paragraph.text) {
     edit is_known = found.get_or_insert(paragraph.text[span.start..span.end], false)
-    is_known = is_known or not answers.is_scrap(paragraph, span)
+    is_known = is_known or not paragraph.is_scrap(span)
   }
 }
 
@@ -209,7 +208,7 @@ fn add_matches(
   claim cover_book(entries, number, books[number])
   claim count_own_forms(entries, books)
 
-  paragraphs = books[number].paragraphs()
+  paragraphs = books[number].paragraphs
   divided = sections.divide(paragraphs)
   all_words = matches.occurrences(paragraphs)
   by_entry = matches.group_by_entry(all_words, paragraphs, entry_of_word)

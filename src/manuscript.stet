@@ -99,11 +99,11 @@ pub fn passages(text: Str) -> List<Passage> {
 
 pub fn check_headings(passages: [Passage]) {
   for at, passage in passages {
-    for line in headings.parse(passage.text, passage.starts_line) {
-      if line.is_heading() and line.text.is_blank() {
+    for heading in headings.find(passage.text, passage.starts_line) {
+      if heading.text.is_blank() {
         earlier_lines = passages[..at].sum(earlier => earlier.text.count("\n"))
         fail Mistake {
-          line: 1 + earlier_lines + passage.text[..line.start].count("\n"),
+          line: 1 + earlier_lines + passage.text[..heading.start].count("\n"),
           message: "this heading is empty",
         }
       }

@@ -1,6 +1,7 @@
 // Where one book uses a word: how often, in which sections, and which occurrence to quote.
-import ./edition { Book, Paragraph }
+import ./edition { Book }
 import ./excerpt
+import ./paragraphs { Paragraph }
 import ./sections { Section }
 import ./words { Span }
 
@@ -19,9 +20,7 @@ pub spec fn Occurrence.is_one_of(self, forms: [Text], paragraphs: [Paragraph]) -
 
 // Whether what's quoted is a whole word of the book, and one of these forms.
 pub spec fn Match.quotes(self, forms: [Text], books: [Book]) -> Bool {
-  books.get(@book) is some(book)
-    and book.paragraphs() returns _
-    and @quoted.is_one_of(forms, book.paragraphs())
+  books.get(@book) is some(book) and @quoted.is_one_of(forms, book.paragraphs)
 }
 
 // Whether the book, and each listed section, has as many of these occurrences as it says.
@@ -40,8 +39,7 @@ spec fn SectionMatch.counts(self, own: [Occurrence], divided: [Section]) -> Bool
 pub spec fn Match.counts_forms(self, forms: [Text], books: [Book]) -> Bool {
   opaque
   book = books.get(@book) else return false
-  if not (book.paragraphs() returns _) { return false }
-  paragraphs = book.paragraphs()
+  paragraphs = book.paragraphs
   occurrences(paragraphs) returns _
     and sections.divide(paragraphs) returns _
     and @counts(

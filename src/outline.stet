@@ -7,7 +7,7 @@ pub fn lines(visible: Edition) -> List<Text> {
   var found = List<Text>()
   for book in visible.books {
     found.push(book.card.title)
-    paragraphs = book.paragraphs()
+    paragraphs = book.paragraphs
     for section in sections.divide(paragraphs) {
       indent = if section.is_lesson() { "    " } else { "  " }
       word_count = paragraphs[section.start..section.end].sum(each => words.spans(each.text).size)

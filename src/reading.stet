@@ -2,12 +2,12 @@
 import markup
 import unicode
 import ./address { Address, Area }
-import ./answers
 import ./catalog { Card }
-import ./edition { Book, Paragraph }
+import ./edition { Book }
 import ./headings { Level }
 import ./labels
 import ./pages { Layout, Page, Series, TooLarge }
+import ./paragraphs { Paragraph }
 import ./sections
 import ./words
 
@@ -28,7 +28,7 @@ pub fn contents_of(book_number: Size) -> Address {
 }
 
 pub fn lay_out(layout: Layout, book_number: Size, book: Book) -> (List<Page>, PageMap) {
-  paragraphs = book.paragraphs()
+  paragraphs = book.paragraphs
   contents: Address? = if sections.has_headings(paragraphs) {
     contents_of(book_number)
   } else {
@@ -95,7 +95,7 @@ fn cut_to_fit(paragraph: Paragraph, room: Int) -> List<Str> {
     result.flat_map(piece => piece.bytes) == paragraph.text.bytes
   }
 
-  var pieces = List<Str>(), rest = paragraph.text
+  var pieces = List<Str>(), rest: Str = paragraph.text
   while not rest.is_empty() {
     end = piece_size(paragraph, paragraph.text.size - rest.size, room)
     pieces.push(rest[..end])
@@ -114,7 +114,7 @@ fn piece_size(paragraph: Paragraph, start: Size, room: Int) -> Size {
   (spaced, _) = unicode.split_suffix_where(piece, char => not char.is_space())
   if not spaced.is_empty() { return spaced.size }
 
-  if answers.blank_at(paragraph, start + piece.size) is some(blank) {
+  if paragraph.blank_at(start + piece.size) is some(blank) {
     if blank.start == start { fail NoRoom { bytes: blank.end - blank.start } }
     return blank.start - start
   }

@@ -4,7 +4,9 @@ import ./drafts { Word }
 import ./fixtures
 import ./words
 
-fn pieces_of(text: Str, room: Int) -> List<Str> { cut_to_fit(Paragraph { text }, room) }
+fn pieces_of(text: Str, room: Int) -> List<Text> {
+  cut_to_fit(Paragraph { text }, room).map(piece => copy piece)
+}
 
 expect pieces_of("ном сар ус", 15) == ["ном сар ", "ус"]
 expect pieces_of("ном сар ус", 18) == ["ном сар ус"]

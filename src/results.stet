@@ -2,23 +2,18 @@
 import markup
 import ./address { Address }
 import ./catalog { Card }
-import ./edition { Paragraph }
 import ./excerpt
 import ./index { Entry }
 import ./labels
 import ./matches { Match, Occurrence, SectionMatch }
 import ./pages { Layout, Page, Series }
+import ./paragraphs { Paragraph }
 import ./reading { PageMap, Place }
 import ./sections { Section }
 import ./words { Span }
 
 // What's needed to quote a book and link to it.
-pub data Source {
-  card: Card,
-  paragraphs: List<Paragraph>,
-  sections: List<Section>,
-  page_map: PageMap,
-}
+pub data Source { card: Card, paragraphs: [Paragraph], sections: List<Section>, page_map: PageMap }
 
 // Whether each match points at a whole word of its own book, which is one of the entry's forms.
 spec fn can_quote(entry: Entry, sources: [Source]) -> Bool {

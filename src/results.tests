@@ -10,7 +10,7 @@ fn built(books: [Book]) -> (List<Text>, List<Page>) {
   var sources = List<Source>(), saved = List<Page>()
   for number, book in books {
     (_, page_map) = reading.lay_out(layout, number, book)
-    paragraphs = book.paragraphs()
+    paragraphs = book.paragraphs
     divided = sections.divide(paragraphs)
     sources.push(Source { card: book.card, paragraphs, sections: divided, page_map })
   }

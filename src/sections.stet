@@ -1,7 +1,7 @@
 // Divides a book at its headings.
-import ./edition { Paragraph }
 import ./headings { Level }
 import ./labels
+import ./paragraphs { Paragraph }
 
 // The paragraphs from `start` up to `end`.
 pub data Section {

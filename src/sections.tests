@@ -2,7 +2,7 @@ import ./fixtures
 
 fn divided(text: Str) -> Text {
   book = fixtures.book("Ном", text)
-  paragraphs = book.paragraphs()
+  paragraphs = book.paragraphs
   divide(paragraphs)
     .map(section => "{section.chapter else ""}/{section.name} {section.start}..{section.end}")
     .join(", ")

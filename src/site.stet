@@ -47,7 +47,7 @@ pub fn build<E>(
 fn build_books<E>(layout: Layout, books: [Book], save: fn([Page]) fails E) -> List<Source> {
   claim if succeeds {
     result.size == books.size and every number, book in books {
-      result[number].card == book.card and result[number].paragraphs == book.paragraphs()
+      result[number].card == book.card and result[number].paragraphs == book.paragraphs
     }
   }
 
@@ -56,7 +56,7 @@ fn build_books<E>(layout: Layout, books: [Book], save: fn([Page]) fails E) -> Li
     (book_pages, page_map) = reading.lay_out(layout, number, book)
     save(book_pages)
 
-    paragraphs = book.paragraphs()
+    paragraphs = book.paragraphs
     divided = sections.divide(paragraphs)
     if not divided.is_empty() {
       save(contents.lay_out(layout, number, book.card.title, divided, page_map))

@@ -4,6 +4,11 @@ import unicode
 // A part of a text, in byte offsets.
 pub data Span { start: Size, end: Size } where start <= end
 
+// The same part, measured from `origin` and not from the start of the text.
+pub fn Span.relative_to(self, origin: Size) -> Span {
+  Span { start: @start - origin, end: @end - origin }
+}
+
 const zero_width_space = '\u{200b}'
 
 // Soft hyphens, and the joiners and selectors of the traditional script, sit inside a word.

@@ -4,7 +4,7 @@ part of index
 import ../matches
 
 spec fn has_word(book: Book, word: Str) -> Bool {
-  book.paragraphs() returns _ and any paragraph in book.paragraphs() {
+  any paragraph in book.paragraphs {
     any span: Span {
       words.is_whole_word(paragraph.text, span)
         and paragraph.text.slice(span.start, span.end) == word
