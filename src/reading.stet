@@ -1,15 +1,13 @@
 // The pages on which a book is read.
 import markup
-import unicode
 import ./address { Address, Area }
 import ./catalog { Card }
+import ./cutting
 import ./edition { Book }
 import ./headings { Level }
 import ./labels
 import ./pages { Layout, Page, Series, TooLarge }
-import ./paragraphs { Paragraph }
 import ./sections
-import ./words
 
 // A place in a book: one of its paragraphs, and a byte offset in that.
 pub data Place { paragraph: Size, offset: Size }
@@ -47,7 +45,7 @@ pub fn lay_out(layout: Layout, book_number: Size, book: Book) -> (List<Page>, Pa
       continue
     }
 
-    pieces = cut_to_fit(paragraph, room) catch e {
+    pieces = cutting.cut_to_fit(paragraph, room) catch e {
       fail TooLarge { title: series.title, bytes: layout.max_bytes - room + e.bytes }
     }
 
@@ -86,73 +84,3 @@ fn heading_row(number: Int, level: Level, text: Str) -> Html {
     :lesson => "<h3 id='p{number}'>{text}</h3>\n"
   }
 }
-
-// A word, a blank or one other character needs this much room.
-data NoRoom { bytes: Size }
-
-fn cut_to_fit(paragraph: Paragraph, room: Int) -> List<Str> {
-  claim if succeeds {
-    result.flat_map(piece => piece.bytes) == paragraph.text.bytes
-  }
-
-  var pieces = List<Str>(), rest: Str = paragraph.text
-  while not rest.is_empty() {
-    end = piece_size(paragraph, paragraph.text.size - rest.size, room)
-    pieces.push(rest[..end])
-    rest = rest[end..]
-  }
-
-  pieces
-}
-
-// A piece ends after a space if it can, and never inside a word, a blank or a number that would
-// fit.
-fn piece_size(paragraph: Paragraph, start: Size, room: Int) -> Size {
-  text = paragraph.text[start..]
-  piece = longest_fit(text, room)
-  if piece.size == text.size { return text.size }
-  (spaced, _) = unicode.split_suffix_where(piece, char => not char.is_space())
-  if not spaced.is_empty() { return spaced.size }
-
-  if paragraph.blank_at(start + piece.size) is some(blank) {
-    if blank.start == start { fail NoRoom { bytes: blank.end - blank.start } }
-    return blank.start - start
-  }
-
-  // One more character shows whether the piece's last word goes on.
-  longer = text[..piece.size + text[piece.size..].first_chars(1).size]
-  cut_word = words.spans(longer).last_where(word => word.end > piece.size)
-  end = cut_word?.start else outside_number(text, piece.size, room)
-  if end == 0 { fail NoRoom { bytes: escaped_size(smallest_piece(text)) } }
-  end
-}
-
-const digits = ascii_set("0123456789")
-
-// Moves a cut that's inside a number back to its start, unless it's too long for any piece.
-fn outside_number(text: Str, cut: Size, room: Int) -> Size {
-  start = text[..cut].trim_end_chars(digits).size
-  size = text[start..].first_bytes(room + 1).bytes.skip(0, digits)
-  if start + size > cut and size <= room { start } else { cut }
-}
-
-// As much of the text's start as fits once it's escaped.
-fn longest_fit(text: Str, room: Int) -> Str {
-  piece = text.first_bytes(room)
-  if escaped_size(piece) <= room { return piece }
-
-  var used = 0
-  for (at, char) in unicode.char_indices(piece) {
-    used += escaped_size("{char}")
-    if used > room { return piece[..at] }
-  }
-
-  piece
-}
-
-fn smallest_piece(text: Str) -> Str {
-  if words.spans(text).first() is some(word) and word.start == 0 { return text[..word.end] }
-  text.first_chars(1)
-}
-
-fn escaped_size(text: Str) -> Size { pages.size_of("{text}") }

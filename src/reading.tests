@@ -1,40 +1,9 @@
 import html
+import unicode
 import ./audience { Audience }
 import ./drafts { Word }
 import ./fixtures
 import ./words
-
-fn pieces_of(text: Str, room: Int) -> List<Text> {
-  cut_to_fit(Paragraph { text }, room).map(piece => copy piece)
-}
-
-expect pieces_of("ном сар ус", 15) == ["ном сар ", "ус"]
-expect pieces_of("ном сар ус", 18) == ["ном сар ус"]
-expect pieces_of("ном,сар,ус", 12) == ["ном,", "сар,ус"]
-expect pieces_of("ном,сар,ус", 13) == ["ном,сар", ",ус"]
-expect pieces_of("он\u{a0}1921", 8) == ["он\u{a0}", "1921"]
-expect pieces_of("сургууль", 7) fails NoRoom { bytes: 16 }
-expect pieces_of("&&&", 10) == ["&&", "&"]
-expect pieces_of("&&&", 4) fails NoRoom { bytes: 5 }
-expect pieces_of("ус", -5) fails NoRoom { bytes: 4 }
-
-test "what fits isn't refused because of the escapes that follow it" {
-  expect pieces_of("ном&&&&", 10) == ["ном", "&&", "&&"]
-  expect pieces_of("\u{202e}\"aaaa".repeat(9), 10).all(piece => escaped_size(piece) <= 10)
-}
-
-test "every piece fits once it's escaped, and only a word that can't is refused" (
-  text: Text,
-  spare: u8,
-) {
-  room = 10 + Int(spare)
-  paragraph = text.repeat(9)
-  if words.spans(paragraph).any(word => word.end - word.start > room) {
-    expect pieces_of(paragraph, room) fails NoRoom { .. }
-  } else {
-    expect pieces_of(paragraph, room).all(piece => escaped_size(piece) <= room)
-  }
-}
 
 test "a link to a place leads to the block that has it" {
   long = "{"ном ".repeat(400)}төгсгөл"
@@ -126,7 +95,9 @@ fn shown(text: [Char]) -> Text {
   text.map(char => "{char}").join("").replace("<", "_").replace("=", "_").replace(">", "_")
 }
 
-// The rules in NOTES.md, by trying every place.
+fn escaped_size(text: Str) -> Size { pages.size_of("{text}") }
+
+// The rules for cuts, by trying every place.
 fn plainly_cut(text: [Char], room: Size) -> List<Text> {
   var pieces = List<Text>(), start = 0
   while escaped_size(shown(text[start..])) > room {

@@ -93,6 +93,14 @@ pub fn spans(text: Str) -> List<Span> {
   found
 }
 
+// The word that the character at this offset is part of. The text after that word isn't read.
+pub fn span_at(text: Str, offset: Size) -> Span? {
+  after = offset + text[offset..].first_chars(1).size
+  begun = try spans(text[..after]).last_where(word => word.end > offset)
+  (ending, _) = unicode.split_prefix_where(text[after..], continues_word)
+  Span { start: begun.start, end: after + ending.size }
+}
+
 pub fn is_one_word(text: Str) -> Bool { spans(text) == [Span { start: 0, end: text.size }] }
 
 // The word as the index lists it: in lower case, with й and ё each as one character.

@@ -14,3 +14,9 @@ test "how a word was typed doesn't matter" {
 expect list("\u{3164}").is_empty()
 
 test "no word is empty" (text: Text) { expect not list(text).has("") }
+
+test "the word at an offset is the one that the whole text has there" (text: Text) {
+  for (offset, _) in unicode.char_indices(text) {
+    expect span_at(text, offset) == spans(text).first_where(word => word.start <= offset < word.end)
+  }
+}
