@@ -1,5 +1,6 @@
 // The pages that list a book's sections.
 import markup
+import ./address { Address }
 import ./labels
 import ./pages { Layout, Page, Series }
 import ./reading { PageMap, Place }
@@ -7,7 +8,7 @@ import ./sections { Section }
 
 pub fn lay_out(
   layout: Layout,
-  book_number: Size,
+  address: Address,
   title: Str,
   listed: [Section],
   page_map: PageMap,
@@ -17,7 +18,7 @@ pub fn lay_out(
 
   heading: Html = "<h2>{labels.contents}</h2>\n"
   rows = listed.map(section => row(section, page_map))
-  layout.paginate(Series { address: reading.contents_of(book_number), title }, [heading] + rows)
+  layout.paginate(Series { address, title }, [heading] + rows)
 }
 
 fn row(section: Section, page_map: PageMap) -> Html {

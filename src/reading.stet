@@ -16,19 +16,14 @@ pub Place is Ordered
 // A block is a paragraph, or a piece of one that's too long for a page.
 data Block { start: Place, page: Int }
 
-// Says which page each place in a book is on.
-pub type PageMap { address: Address, blocks: List<Block> }
+// Says which page each place in a book is on, and where its contents go, if it has any.
+pub type PageMap { address: Address, pub readonly contents: Address?, blocks: List<Block> }
 
 pub fn address_of(book_number: Size) -> Address { Address { area: :books, series: book_number } }
 
-pub fn contents_of(book_number: Size) -> Address {
-  Address { area: :contents, series: book_number }
-}
-
 pub fn lay_out(layout: Layout, book_number: Size, book: Book) -> (List<Page>, PageMap) {
-  paragraphs = book.paragraphs
-  contents: Address? = if sections.has_headings(paragraphs) {
-    contents_of(book_number)
+  contents: Address? = if sections.has_headings(book.paragraphs) {
+    Address { area: :contents, series: book_number }
   } else {
     none
   }
@@ -37,7 +32,7 @@ pub fn lay_out(layout: Layout, book_number: Size, book: Book) -> (List<Page>, Pa
   room = layout.room(series) - pages.size_of(block_row(Size.largest(), ""))
 
   var rows: List<Html> = ["<p>{details(book.card)}</p>\n"], starts = List<Place>()
-  for number, paragraph in paragraphs {
+  for number, paragraph in book.paragraphs {
     // A heading is never cut, so `paginate` refuses one that's too long.
     if paragraph.level is some(level) {
       rows.push(heading_row(starts.size, level, paragraph.text))
@@ -63,8 +58,11 @@ pub fn lay_out(layout: Layout, book_number: Size, book: Book) -> (List<Page>, Pa
 
   // The row of details comes before the first block.
   blocks = List.filled_by(starts.size, at => Block { start: starts[at], page: page_of_row[at + 1] })
-  (laid_out, PageMap { address: series.address, blocks })
+  (laid_out, PageMap { address: series.address, contents, blocks })
 }
+
+// Where a shelf's link to the book leads.
+pub fn PageMap.opens_at(self) -> Address { @contents else @address }
 
 pub fn PageMap.link_from(self, source: Area, place: Place) -> Text {
   number = @blocks.partition_point(block => block.start <= place) - 1

@@ -56,13 +56,17 @@ fn build_books<E>(layout: Layout, books: [Book], save: fn([Page]) fails E) -> Li
     (book_pages, page_map) = reading.lay_out(layout, number, book)
     save(book_pages)
 
-    paragraphs = book.paragraphs
-    divided = sections.divide(paragraphs)
-    if not divided.is_empty() {
-      save(contents.lay_out(layout, number, book.card.title, divided, page_map))
+    divided = sections.divide(book.paragraphs)
+    if page_map.contents is some(at) {
+      save(contents.lay_out(layout, at, book.card.title, divided, page_map))
     }
 
-    sources.push(Source { card: book.card, paragraphs, sections: divided, page_map })
+    sources.push(Source {
+      card: book.card,
+      paragraphs: book.paragraphs,
+      sections: divided,
+      page_map,
+    })
   }
 
   sources
@@ -76,14 +80,7 @@ fn build_shelves<E>(
   save: fn([Page]) fails E,
 ) -> List<Html> {
   cards = sources.map(source => source.card)
-  opens_at = List.filled_by(sources.size, number => {
-    if sources[number].sections.is_empty() {
-      reading.address_of(number)
-    } else {
-      reading.contents_of(number)
-    }
-  })
-
+  opens_at = sources.map(source => source.page_map.opens_at())
   subjects = shelves.by_subject(cards, letters)
   grades = shelves.by_grade(cards)
   for number, shelf in subjects + grades {
