@@ -17,8 +17,8 @@ const mongolian = """
 
 fn headwords(text: Str, rules: Str = mongolian) -> Text {
   forms = Forms.parse(rules)
-  vocabulary = Set.of(words.list(text))
-  words.list(text).map(form => forms.headword(form, vocabulary)).join(" ")
+  known = Set.of(words.list(text))
+  words.list(text).map(form => forms.headword(form, known)).join(" ")
 }
 
 test "endings come off, even several in a row" {
@@ -78,9 +78,9 @@ test "words are grouped as the plain model groups them" (seed: u32) {
   for _ in 0..10 {
     rules = random_table(edit rng)
     forms = Forms.parse(rules.csv())
-    vocabulary = Set.of(List.filled_by(rng.below(25), _ => random_word(edit rng, 6)))
-    for form in vocabulary {
-      expect forms.headword(form, vocabulary) == rules.headword(form, vocabulary)
+    known = Set.of(List.filled_by(rng.below(25), _ => random_word(edit rng, 6)))
+    for form in known {
+      expect forms.headword(form, known) == rules.headword(form, known)
     }
   }
 }

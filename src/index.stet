@@ -7,6 +7,7 @@ import ./forms { Forms }
 import ./matches { Match, Occurrence }
 import ./paragraphs { Paragraph }
 import ./sections
+import ./vocabulary { Vocabulary }
 import ./words { Span }
 
 // `forms` are all the words that lead to this entry, including its headword. The best match is
@@ -64,23 +65,10 @@ pub fn build(books: [Book], word_forms: Forms, letters: Alphabet) -> List<Entry>
   claim quote_own_forms(result, books)
   claim count_own_forms(result, books)
 
-  is_known = distinct_words(books)
-  written_words = is_known.keys()
-  vocabulary = Set.of(written_words.map(words.normalize))
-  known = Set.of(written_words.filter(word => is_known[word]).map(words.normalize))
-  var entries = group(vocabulary, known, word_forms)
+  used = Vocabulary(books)
+  var entries = group(used.forms, used.known, word_forms)
   entries.sort_by(entry => letters.sort_key(entry.headword))
-
-  entry_of_form = positions_by_form(entries)
-
-  // No word is missing, so the claims above don't rest on a lookup that would panic.
-  prove every word in written_words { entry_of_form.has(words.normalize(word)) }
-  entry_of_word = Map.of(written_words, word => (word, entry_of_form[words.normalize(word)]))
-
-  // This step shortens the search for the first invariant.
-  prove every word, position in entry_of_word {
-    words.normalize(word) returns _ and entry_of_form.get(words.normalize(word)) == position
-  }
+  entry_of_word = positions_by_word(used.written, entries)
 
   var profiles = List<Profile>()
   for number, book in books {
@@ -91,7 +79,7 @@ pub fn build(books: [Book], word_forms: Forms, letters: Alphabet) -> List<Entry>
     spec earlier = entries
     word_count = add_matches(edit entries, entry_of_word, books, number)
     proof growing_loses_nothing(earlier, entries)
-    title_headwords = words.list(book.card.title).map(word => word_forms.headword(word, known))
+    title_headwords = words.list(book.card.title).map(word => word_forms.headword(word, used.known))
     profiles.push(Profile { word_count, title_headwords })
   }
 
@@ -118,45 +106,23 @@ pub fn positions_by_form(entries: [Entry]) -> Map<Text, Size> {
   positions
 }
 
-// The words exactly as they're written, so that each is normalized once, however often it occurs.
-// Each says whether it's a known word, which takes a use that isn't a scrap of an exercise.
-fn distinct_words(books: [Book]) -> Map<Text, Bool> {
-  claim every book in books {
-    every word: Str {
-      if has_word(book, word) { result.has(word) }
-    }
+// Says which entry each word belongs to, just as it's written.
+fn positions_by_word(written: [Text], entries: [Entry]) -> Map<Text, Size> {
+  proved require every word in written {
+    any entry in entries { entry.forms.has(words.normalize(word)) }
   }
 
-  var found = Map<Text, Bool>()
-  for number, book in books {
-    invariant every done in books[..number] {
-      every word: Str {
-        if has_word(done, word) { found.has(word) }
-      }
-    }
+  claim leads_to_entries(result, entries) and every word in written { result.has(word) }
 
-    for paragraph in book.paragraphs { add_words(edit found, paragraph) }
-  }
+  entry_of_form = positions_by_form(entries)
 
-  found
+  // No word is missing, so the index's claims don't rest on a lookup that would panic.
+  prove every word in written { entry_of_form.has(words.normalize(word)) }
+  Map.of(written, word => (word, entry_of_form[words.normalize(word)]))
 }
 
-fn add_words(edit found: Map<Text, Bool>, paragraph: Paragraph) {
-  claim every word, _ in old found { found.has(word) }
-  claim every span: Span {
-    if words.is_whole_word(paragraph.text, span) {
-      paragraph.text.slice(span.start, span.end) is some(word) and found.has(word)
-    }
-  }
-
-  for span in words.spans(paragraph.text) {
-    edit is_known = found.get_or_insert(paragraph.text[span.start..span.end], false)
-    is_known = is_known or not paragraph.is_scrap(span)
-  }
-}
-
-fn group(vocabulary: Set<Text>, known: Set<Text>, word_forms: Forms) -> List<Entry> {
-  claim every form in vocabulary {
+fn group(all_forms: Set<Text>, known: Set<Text>, word_forms: Forms) -> List<Entry> {
+  claim every form in all_forms {
     any entry in result { entry.forms.has(form) }
   }
 
@@ -164,10 +130,10 @@ fn group(vocabulary: Set<Text>, known: Set<Text>, word_forms: Forms) -> List<Ent
   claim every entry in result { entry.matches.is_empty() }
 
   var entries = Map<Text, Entry>()
-  for form in vocabulary {
+  for form in all_forms {
     invariant every headword, entry in entries { is_group_for(entry, headword, word_forms, known) }
 
-    invariant every done in vocabulary {
+    invariant every done in all_forms {
       _rest.has(done) or any _, entry in entries { entry.forms.has(done) }
     }
 
@@ -180,7 +146,7 @@ fn group(vocabulary: Set<Text>, known: Set<Text>, word_forms: Forms) -> List<Ent
   for spelling in word_forms.listed_spellings() {
     invariant every headword, entry in entries { is_group_for(entry, headword, word_forms, known) }
 
-    invariant every form in vocabulary {
+    invariant every form in all_forms {
       any _, entry in entries { entry.forms.has(form) }
     }
 
@@ -201,7 +167,7 @@ fn add_matches(
   proved require leads_to_entries(entry_of_word, entries) and quote_own_forms(entries, books)
   proved require share_no_form(entries) and count_own_forms(entries, books)
   proved require number < books.size and every word: Str {
-    if has_word(books[number], word) { entry_of_word.has(word) }
+    if vocabulary.has_word(books[number], word) { entry_of_word.has(word) }
   }
 
   claim grew_into(old entries, entries) and quote_own_forms(entries, books)

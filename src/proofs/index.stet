@@ -3,15 +3,6 @@ part of index
 
 import ../matches
 
-spec fn has_word(book: Book, word: Str) -> Bool {
-  any paragraph in book.paragraphs {
-    any span: Span {
-      words.is_whole_word(paragraph.text, span)
-        and paragraph.text.slice(span.start, span.end) == word
-    }
-  }
-}
-
 spec fn is_group_for(entry: Entry, headword: Text, word_forms: Forms, known: Set<Text>) -> Bool {
   word_forms.is_headword(headword, known)
     and entry.matches.is_empty()
