@@ -48,6 +48,8 @@ fn decode<T: csv.Csv + Owned>(text: Str, separator: csv.Separator) -> List<(Int,
 // give a book another's audience.
 fn next_row(edit reader: csv.Reader) -> Bool {
   has_row = reader.next() catch e {
+    // After a stray quote, the reader may only fail some lines later, at the next quote. If that's
+    // below `reader.line`, where the row starts, then a cell has already run over a line break.
     if e.line > reader.line { fail broken_row(reader.line) }
     fail e
   }
