@@ -6,6 +6,7 @@ import server/scenarios {
   run_command, write_file,
 }
 import ./address { Address }
+import ./scraping { between, links_to, without_tags }
 
 const books_csv = """
   file,title,author,subjects,grades,audience
@@ -38,8 +39,8 @@ fn file_has(path: Str, part: Str) -> Bool { read_file(path) is some(text) and te
 
 fn linked_titles(path: Str) -> Text {
   page = read_file(path) else panic("the page was built")
-  links = page.split_text("href='../../books/")[1..]
-  links.filter_map(link => link.cut('<').0.cut('>').1).join(", ")
+  links = links_to("books/", page).filter(link => link.href.starts_with("../../"))
+  links.map(link => link.label).join(", ")
 }
 
 fn page_sizes(folder: Str) -> List<Int> {
@@ -524,8 +525,8 @@ test "students who look up ус are led to the chapter and the lesson that teach
   with_textbooks(() => {
     expect run_command("in out").exit_code == 0
     page = read_file("out/words/0/0-1.html") else panic("it was built")
-    listing = page.split_text(">ус</h2>")[1].cut_text("<h2").0
-    expect listing.split_text("<")[1..].filter_map(tag => tag.cut('>').1).join("").lines() == [
+    listing = between(page, ">ус</h2>\n", "<h2")[0]
+    expect without_tags(listing).lines() == [
       "1. Байгаль 5 5-р анги · 7 удааДалайн ус давстай.",
       "Ус 2 удаа",
       "Бороо (Ус) 3 удаа",
@@ -710,13 +711,7 @@ test "a form or a base with a number in it is refused" with scenarios {
 // The excerpts on an edition's first page of words, with their dots.
 fn excerpts_in(folder: Str) -> List<Text> {
   page = read_file("{folder}/words/0/0-1.html") else panic("it was built")
-  page.split_text("<br>")[1..].map(row => {
-    row.cut_text("</p>").0
-      .replace("<q>", "")
-      .replace("</q>", "")
-      .replace("<b>", "")
-      .replace("</b>", "")
-  })
+  between(page, "<br>", "</p>").map(without_tags)
 }
 
 test "an excerpt stops at an answer, but not at typed underscores or brackets" with scenarios {

@@ -3,6 +3,7 @@ import unicode
 import ./audience { Audience }
 import ./drafts { Word }
 import ./fixtures
+import ./scraping { between }
 import ./words
 
 test "a link to a place leads to the block that has it" {
@@ -25,9 +26,7 @@ fn blocks_of(title: Str, text: Str, max_bytes: Size, readers: Audience = :studen
   book = fixtures.book(title, text, readers)
   (laid_out, _) = lay_out(Layout { readers, max_bytes }, 0, book)
   all_html = laid_out.map(page => page.html.text()).join("")
-  all_html.split_text("<p id=")[1..]
-    .filter_map(row => row.cut('<').0.cut('>').1)
-    .map(block => html.unescape(block))
+  between(all_html, "<p id=", "</p>").map(row => html.unescape(between(row, ">", "<")[0]))
 }
 
 test "a long paragraph with no plain spaces is cut between its words" {

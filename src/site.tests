@@ -8,6 +8,7 @@ import ./drafts { Draft, Gap, Line, Seen, alphabet_text, books_of, random_draft,
 import ./fixtures
 import ./manuscript { Manuscript }
 import ./model
+import ./scraping { Link, between, links_to }
 import ./words
 
 // `grouped` has the same books as `books`, with each word replaced by its headword.
@@ -48,23 +49,6 @@ fn site_for(readers: Audience, books: [Manuscript], max_bytes: Size) -> Site {
   })
 
   Site { files }
-}
-
-fn between(text: Str, opening: Str, closing: Str) -> List<Str> {
-  text.split_text(opening)[1..].map(part => part.cut_text(closing).0)
-}
-
-data Link { target: Text, label: Text }
-
-fn links_to(area: Str, page: Str) -> List<Link> {
-  var links = List<Link>()
-  for link in between(page, "href='", "</a>") {
-    (href, some(label)) = link.cut_text("'>") else panic("a link has a label")
-    target = href.trim_prefix("../../")
-    if target.starts_with(area) { links.push(Link { target, label }) }
-  }
-
-  links
 }
 
 // The rows of a page and of all those that continue it.
