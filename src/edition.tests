@@ -30,7 +30,7 @@ test "a heading is the rest of its line, up to any mark, trimmed" {
   expect parsed("[[# Ус]] гал\n[[## # 2\n# Цас]]") == "chapter:Ус|гал|lesson:# 2|chapter:Цас"
 }
 
-test "any other line with a # is ordinary text" {
+test "a line is ordinary text unless it starts with # or ## and a space" {
   expect parsed("#5\n### а\n # а\n#\n#\tа") == "#5|### а|# а|#|#\tа"
   expect parsed("а [[# б]]\n[[а\n]]# б\n[[]][[# б]]\n[[ # б]]") == "а|# б|а|# б|# б|# б"
 }
@@ -58,7 +58,7 @@ test "an answer stays in its sentence, as a blank or in brackets" {
   expect editions("а [[== [б] ]] в") == ["а _____ в", "а [= [б]] в"]
 }
 
-test "any other teachers' passage still ends the paragraph" {
+test "a teachers' passage that isn't an answer ends the paragraph" {
   expect editions("6 [[=7]] [[8]] 9 [[ =5]] 10") == ["6 _____|9|10", "6 [7]|8|9|=5|10"]
   expect editions("[[=1]][[# а]][[=2]]") == ["_____|_____", "[1]|# а|[2]"]
 }
@@ -97,7 +97,7 @@ fn typed_out(line: Str, starts_marked: Bool, readers: Audience) -> Text {
   typed
 }
 
-// The tickets' rules, applied to whole lines of the file.
+// The rules for headings and marks, applied to whole lines of the file.
 fn plainly_parsed(text: Str, readers: Audience) -> List<Text> {
   var found = List<Text>(), is_marked = false
   for written in text.replace("\r", "\n").split('\n') {

@@ -144,7 +144,7 @@ test "a word inside an answer, or against its marks, isn't a known word" {
   }
 }
 
-test "any other use makes it one" {
+test "a use that's clear of any answer's marks makes a known word" {
   text = each(
     "ном [[=ус]]",
     "[[=ус]]-ном",

@@ -8,27 +8,69 @@ import server/scenarios {
 import ./address { Address }
 import ./scraping { between, links_to, without_tags }
 
-const books_csv = """
-  file,title,author,subjects,grades,audience
-  a.txt,Үлгэр,,Уран зохиол,2,students
-  b.txt,Түлхүүр,,Заах арга,3,teachers
-  """
+// A library for a test. Each book is its row of the catalog, and its text.
+data Sample {
+  alphabet: Text = "а б в г д е ё ж з и й к л м н о ө п р с т у ү ф х ц ч ш щ ъ ы ь э ю я",
+  forms: Text = "kind,form,base\n",
+  books: List<(Text, Text)>,
+}
 
 const catalog_header = "file,title,author,subjects,grades,audience\n"
 
-fn with_library(scene: fn()) {
-  scenarios.run(
-    main,
-    autostart: false,
-    files: [
-      ("in/alphabet.txt", "м н о с у"),
-      ("in/forms.csv", "kind,form,base\nending,ын,"),
-      ("in/books.csv", books_csv),
-      ("in/a.txt", "\u{feff}Номын ном [[нууц]]"),
-      ("in/b.txt", "нууц"),
+fn Sample.catalog(self) -> Text { catalog_header + @books.map(((row, _)) => row).join("\n") }
+
+// Runs the scene on a machine that has nothing but this library, in the folder `in`.
+fn with_library(sample: Sample, scene: fn()) {
+  tables: List<(Text, Text)> = [
+    ("in/alphabet.txt", sample.alphabet),
+    ("in/forms.csv", sample.forms),
+    ("in/books.csv", sample.catalog()),
+  ]
+  files = tables + sample.books.map(((row, text)) => ("in/{row.cut(',').0}", text))
+  scenarios.run(main, autostart: false, files: files.map(file => (file.0[..], file.1.bytes)), scene)
+}
+
+// One book for students and one for teachers.
+fn tale_and_key(tale: Str = "\u{feff}Номын ном [[нууц]]", key: Str = "нууц") -> Sample {
+  Sample {
+    alphabet: "м н о с у",
+    forms: "kind,form,base\nending,ын,",
+    books: [
+      ("a.txt,Үлгэр,,Уран зохиол,2,students", tale),
+      ("b.txt,Түлхүүр,,Заах арга,3,teachers", key),
     ],
-    scene,
-  )
+  }
+}
+
+fn exercise(text: Str, subject: Str = "Математик") -> Sample {
+  Sample { books: [("a.txt,Дасгал,,{subject},2,students", text)] }
+}
+
+const nature = """
+  Энэ номоор бид ус, агаар хоёрын тухай үзнэ.
+  # Ус
+  Далайн ус давстай.
+  ## Бороо
+  Нар усыг халаана. Усны уур үүл болно.
+  Үүлнээс ус дусна.
+  [[# Багшид
+  Туршилт хий.]]
+  Дэвтэртээ зур.
+  # Агаар
+  ## Дасгал [[арван минут]]
+  Агаарт ус бий юу?
+  """
+
+// A book with headings, one without, and one for teachers.
+fn textbooks() -> Sample {
+  Sample {
+    forms: "kind,form,base\nending,ны,\nending,ыг,",
+    books: [
+      ("tale.txt,Үлгэр,,Байгаль,5,students", "Тэмээ буга хоёр.\n"),
+      ("nature.txt,Байгаль 5,,Байгаль,5,students", nature),
+      ("key.txt,Түлхүүр,,Байгаль,5,teachers", "# Хариу\nТийм.\n"),
+    ],
+  }
 }
 
 fn refusal(message: Str) -> CommandResult {
@@ -52,7 +94,7 @@ fn page_sizes(folder: Str) -> List<Int> {
 fn largest_page(folder: Str) -> Int { page_sizes(folder).max() else panic("there's a front page") }
 
 test "the front page leads to a shelf, and the shelf to a book" with scenarios {
-  with_library(() => {
+  with_library(tale_and_key(), () => {
     expect run_command("in out").stdout.starts_with("out: 1 book for students on ")
     expect file_has("out/index.html", "href='shelves/0/0-1.html'>Уран зохиол</a>")
     expect file_has("out/index.html", "href='shelves/0/1-1.html'>2-р анги</a>")
@@ -63,7 +105,7 @@ test "the front page leads to a shelf, and the shelf to a book" with scenarios {
 
 test "the front page leads to a letter, the letter to a word, and the word to its place"
     with scenarios {
-  with_library(() => {
+  with_library(tale_and_key(), () => {
     expect run_command("in out").exit_code == 0
     expect file_has("out/index.html", "href='find/0/0-1.html'>Н</a>")
     expect file_has("out/find/0/0-1.html", "href='../../words/0/0-1.html#w0'>номын</a> (ном)")
@@ -74,15 +116,13 @@ test "the front page leads to a letter, the letter to a word, and the word to it
 
 test "shelves, and books that tie, are in the alphabet's order of their whole titles"
     with scenarios {
-  with_library(() => {
-    write_file("in/alphabet.txt", "м н о ө с у")
-    var rows = "file,title,author,subjects,grades,audience\n"
-    for number, title in ["Нум", "Ус", "Нөм", "ном", "Номон", "Өс", "Ном ус", "НОМ", "Ном 2"] {
-      rows.add("{number}.txt,{title},,Түүх,5,students\n")
-      write_file("in/{number}.txt", "сум")
-    }
+  titles = ["Нум", "Ус", "Нөм", "ном", "Номон", "Өс", "Ном ус", "НОМ", "Ном 2"]
+  sample = Sample {
+    alphabet: "м н о ө с у",
+    books: List.filled_by(titles.size, at => ("{at}.txt,{titles[at]},,Түүх,5,students", "сум")),
+  }
 
-    write_file("in/books.csv", rows)
+  with_library(sample, () => {
     expect run_command("in out").exit_code == 0
     for path in ["shelves/0/0-1.html", "shelves/0/1-1.html", "words/0/0-1.html"] {
       expect linked_titles("out/{path}") == "ном, НОМ, Ном 2, Ном ус, Номон, Нөм, Нум, Өс, Ус"
@@ -91,8 +131,7 @@ test "shelves, and books that tie, are in the alphabet's order of their whole ti
 }
 
 test "the summary gives the sizes of the pages that were saved" with scenarios {
-  with_library(() => {
-    write_file("in/a.txt", "ном ".repeat(40))
+  with_library(tale_and_key("ном ".repeat(40)), () => {
     result = run_command("in out")
     sizes = "{page_sizes("out").sum().with_commas()} bytes, largest {largest_page("out")}"
     expect result == CommandResult { stdout: "out: 1 book for students on 6 pages ({sizes})\n" }
@@ -100,7 +139,7 @@ test "the summary gives the sizes of the pages that were saved" with scenarios {
 }
 
 test "a text that can't be used is reported, and nothing is built" with scenarios {
-  with_library(() => {
+  with_library(tale_and_key(), () => {
     write_file("in/a.txt", "ном\n[[нууц]")
     expect run_command("in out")
       == refusal("in/a.txt, line 2: this [[ has no partner, so it isn't clear what's for teachers")
@@ -118,7 +157,7 @@ test "a text that can't be used is reported, and nothing is built" with scenario
 }
 
 test "a catalog that was saved empty leaves the last pages" with scenarios {
-  with_library(() => {
+  with_library(tale_and_key(), () => {
     expect run_command("in out").exit_code == 0
     write_file("in/books.csv", "")
     columns = "file, title, author, subjects, grades, audience"
@@ -129,7 +168,7 @@ test "a catalog that was saved empty leaves the last pages" with scenarios {
 }
 
 test "a limit that's too small is reported, and nothing is built" with scenarios {
-  with_library(() => {
+  with_library(tale_and_key(), () => {
     result = run_command("in out --max-bytes 100")
     expect result.exit_code == 1
     expect result.stderr.starts_with("finding-pages: the page \"Үлгэр\" needs ")
@@ -138,20 +177,20 @@ test "a limit that's too small is reported, and nothing is built" with scenarios
 }
 
 test "a folder that can't be saved is named" with scenarios {
-  with_library(() => {
+  with_library(tale_and_key(), () => {
     expect run_command("in card/out")
       == refusal("can't save the pages in card/out: no such file or folder")
   })
 }
 
 test "a wrong command line exits with 2" with scenarios {
-  with_library(() => {
+  with_library(tale_and_key(), () => {
     expect run_command(each("in", "in out --max-bytes 0", "in out --max-bytes big")).exit_code == 2
   })
 }
 
 test "the teachers' pages have everything, and say who they're for" with scenarios {
-  with_library(() => {
+  with_library(tale_and_key(), () => {
     expect run_command("in out --teachers staff").stdout
       .contains("\nstaff: 2 books for teachers on ")
     expect file_has("staff/index.html", "Зөвхөн багшид")
@@ -163,16 +202,15 @@ test "the teachers' pages have everything, and say who they're for" with scenari
 }
 
 test "both editions keep to the limit that's given, or else to 16,000 bytes" with scenarios {
-  with_library(() => {
-    (option, limit) = each(("", 16_000), (" --max-bytes 2000", 2000))
-    write_file("in/a.txt", "ном ".repeat(3000))
+  (option, limit) = each(("", 16_000), (" --max-bytes 2000", 2000))
+  with_library(tale_and_key("ном ".repeat(3000)), () => {
     expect run_command("in out --teachers staff{option}").exit_code == 0
     for folder in ["out", "staff"] { expect limit - 400 < largest_page(folder) <= limit }
   })
 }
 
 test "the teachers' pages can't be put in the students' folder" with scenarios {
-  with_library(() => {
+  with_library(tale_and_key(), () => {
     for folders in ["out --teachers ./out", "out --teachers out/staff", "out/a --teachers out"] {
       expect run_command("in {folders}")
         == refusal("the students' and teachers' folders can't overlap")
@@ -185,8 +223,9 @@ test "the teachers' pages can't be put in the students' folder" with scenarios {
   })
 }
 
-test "nor through a link to a students' folder that isn't there yet" with scenarios {
-  with_library(() => {
+test "a link can't put the teachers' pages in a students' folder that isn't there yet"
+    with scenarios {
+  with_library(tale_and_key(), () => {
     main_host().run_function(() => file_details.make_symlink("out", "card"))
     result = run_command("in out --teachers card/staff")
     expect CommandResult { ..result, stdout: "" }
@@ -195,8 +234,8 @@ test "nor through a link to a students' folder that isn't there yet" with scenar
   })
 }
 
-test "nor by another case, on a disk that ignores it" with scenarios {
-  with_library(() => {
+test "a name in another case can't put the teachers' pages in the students' folder" with scenarios {
+  with_library(tale_and_key(), () => {
     main_host().edit_disk((edit disk) => disk.ignores_case = true)
     result = run_command("in out --teachers OUT/staff")
     expect CommandResult { ..result, stdout: "" }
@@ -206,10 +245,10 @@ test "nor by another case, on a disk that ignores it" with scenarios {
 }
 
 test "a book that's marked for teachers later leaves no page behind" with scenarios {
-  with_library(() => {
+  with_library(tale_and_key(), () => {
     expect run_command("in out").exit_code == 0
     write_file("out/books/.DS_Store", "")
-    write_file("in/books.csv", books_csv.replace("students", "teachers"))
+    write_file("in/books.csv", tale_and_key().catalog().replace("students", "teachers"))
     expect run_command("in out").stdout.starts_with("out: 0 books for students on 1 page ")
     for area in ["books", "words", "find", "shelves"] {
       expect read_file("out/{area}/0/0-1.html") is none
@@ -218,14 +257,14 @@ test "a book that's marked for teachers later leaves no page behind" with scenar
 }
 
 test "a folder with nothing but a file manager's clutter can be built in" with scenarios {
-  with_library(() => {
+  with_library(tale_and_key(), () => {
     write_file("out/{each(".DS_Store", "Thumbs.db", "desktop.ini")}", "")
     expect run_command("in out").exit_code == 0
   })
 }
 
 test "a folder with someone's own files is left alone" with scenarios {
-  with_library(() => {
+  with_library(tale_and_key(), () => {
     expect run_command("in in") == refusal("building here would delete in/a.txt")
 
     write_file("site/index.html", "mine")
@@ -248,7 +287,7 @@ fn add_notes_while_building() -> Bool {
 }
 
 test "a file that's put in the folder while the pages are made is left alone" with scenarios {
-  with_library(() => {
+  with_library(tale_and_key(), () => {
     expect run_command("in out").exit_code == 0
     write_file("in/a.txt", "ус")
     var operation = 1
@@ -273,7 +312,7 @@ test "a file that's put in the folder while the pages are made is left alone" wi
 }
 
 test "a file whose name is nearly a page's is left alone" with scenarios {
-  with_library(() => {
+  with_library(tale_and_key(), () => {
     expect run_command("in out").exit_code == 0
     name = each(
       "index.htm",
@@ -296,7 +335,7 @@ test "a file whose name is nearly a page's is left alone" with scenarios {
 }
 
 test "an edited copy of the front page is left alone" with scenarios {
-  with_library(() => {
+  with_library(tale_and_key(), () => {
     expect run_command("in out").exit_code == 0
     front = read_file("out/index.html") else panic("it was built")
     edited = front.replace("Номын сан", "Шинэ номууд")
@@ -310,7 +349,7 @@ test "a file that the last build didn't write is left alone, even with a page's 
   at: Address,
   page: u8,
 ) with scenarios {
-  with_library(() => {
+  with_library(tale_and_key(), () => {
     expect run_command("in out --teachers staff").exit_code == 0
     path = "{each("out", "staff")}/{at.path(page)}"
     was_built = read_file(path) is not none
@@ -326,7 +365,7 @@ test "a file that the last build didn't write is left alone, even with a page's 
 }
 
 test "a folder whose list of pages is missing or cut short is left alone" with scenarios {
-  with_library(() => {
+  with_library(tale_and_key(), () => {
     expect run_command("in out").exit_code == 0
     (stamp, message) = each(
       ("", "out isn't empty, and wasn't built for students"),
@@ -344,7 +383,7 @@ test "a folder whose list of pages is missing or cut short is left alone" with s
 }
 
 test "a build that can't keep to the limit leaves the last pages" with scenarios {
-  with_library(() => {
+  with_library(tale_and_key(), () => {
     expect run_command("in out").exit_code == 0
     write_file("in/a.txt", "н".repeat(2000))
     expect run_command("in out --max-bytes 2000").exit_code == 1
@@ -353,7 +392,7 @@ test "a build that can't keep to the limit leaves the last pages" with scenarios
 }
 
 test "whatever fails, the pages are the old ones or the new ones" with scenarios {
-  with_library(() => {
+  with_library(tale_and_key(), () => {
     expect run_command("in out").exit_code == 0
     write_file("in/a.txt", "ус")
     check_all_or_nothing("in out")
@@ -361,48 +400,8 @@ test "whatever fails, the pages are the old ones or the new ones" with scenarios
 }
 
 test "two builds at once act as if one ran after the other" with scenarios {
-  with_library(() => {
-    write_file("in/a.txt", "ном ".repeat(200))
+  with_library(tale_and_key("ном ".repeat(200)), () => {
     check_concurrent("in out", "in out --max-bytes 2000", busy: ["busy"])
-  })
-}
-
-fn with_textbooks(scene: fn()) {
-  with_library(() => {
-    write_file(
-      "in/alphabet.txt",
-      "а б в г д е ё ж з и й к л м н о ө п р с т у ү ф х ц ч ш щ ъ ы ь э ю я",
-    )
-    write_file("in/forms.csv", "kind,form,base\nending,ны,\nending,ыг,")
-    write_file(
-      "in/books.csv",
-      """
-        file,title,author,subjects,grades,audience
-        tale.txt,Үлгэр,,Байгаль,5,students
-        nature.txt,Байгаль 5,,Байгаль,5,students
-        key.txt,Түлхүүр,,Байгаль,5,teachers
-        """,
-    )
-    write_file("in/tale.txt", "Тэмээ буга хоёр.\n")
-    write_file("in/key.txt", "# Хариу\nТийм.\n")
-    write_file(
-      "in/nature.txt",
-      """
-        Энэ номоор бид ус, агаар хоёрын тухай үзнэ.
-        # Ус
-        Далайн ус давстай.
-        ## Бороо
-        Нар усыг халаана. Усны уур үүл болно.
-        Үүлнээс ус дусна.
-        [[# Багшид
-        Туршилт хий.]]
-        Дэвтэртээ зур.
-        # Агаар
-        ## Дасгал [[арван минут]]
-        Агаарт ус бий юу?
-        """,
-    )
-    scene()
   })
 }
 
@@ -411,7 +410,7 @@ fn printed(lines: Str) -> CommandResult { CommandResult { stdout: "{lines}\n" } 
 fn all_files() -> Map<Text, List<u8>> { main_host().edit_disk((edit disk) => disk.files) }
 
 test "an outline lists an edition's books and sections, and writes nothing" with scenarios {
-  with_textbooks(() => {
+  with_library(textbooks(), () => {
     files = all_files()
     expect run_command("in --outline students") == printed("""
       Байгаль 5
@@ -439,21 +438,16 @@ test "an outline lists an edition's books and sections, and writes nothing" with
 }
 
 test "an outline shows which lines were taken as headings" with scenarios {
-  with_textbooks(() => {
-    write_file(
-      "in/books.csv",
-      """
-        file,title,author,subjects,grades,audience
-        a.txt,Алгебр,,Байгаль,5,students
-        b.txt,Бодлого,,Байгаль,5,students
-        """,
-    )
-    write_file(
-      "in/a.txt",
-      "\r\n## Оршил\r\n#5 бодлого\r\n### гурав\r\n # тайлбар\r\n#   1. Тоо <ба> & үсэг  \r\n"
-        + "[[нууц]]# үгүй\r\nбас [[# үгүй]]\r\n## 2\r\n## 2",
-    )
-    write_file("in/b.txt", "Нэг хоёр.\n[[\n# Хариу\nгурав\n]]\nДөрөв.\n")
+  algebra = "\r\n## Оршил\r\n#5 бодлого\r\n### гурав\r\n # тайлбар\r\n#   1. Тоо <ба> & үсэг  \r\n"
+    + "[[нууц]]# үгүй\r\nбас [[# үгүй]]\r\n## 2\r\n## 2"
+  sample = Sample {
+    books: [
+      ("a.txt,Алгебр,,Байгаль,5,students", algebra),
+      ("b.txt,Бодлого,,Байгаль,5,students", "Нэг хоёр.\n[[\n# Хариу\nгурав\n]]\nДөрөв.\n"),
+    ],
+  }
+
+  with_library(sample, () => {
     for (readers, count, marked) in [
       ("students", 5, ""),
       ("teachers", 7, "\n  Эхлэл (2)\n  Хариу (3)"),
@@ -471,15 +465,14 @@ test "an outline shows which lines were taken as headings" with scenarios {
 }
 
 test "an outline refuses a bad library as a build does" with scenarios {
-  with_textbooks(() => {
-    write_file("in/key.txt", "Тийм.\n# ")
+  with_library(tale_and_key(key: "Тийм.\n# "), () => {
     expect run_command(each("in out", "in --outline students"))
-      == refusal("in/key.txt, line 2: this heading is empty")
+      == refusal("in/b.txt, line 2: this heading is empty")
   })
 }
 
 test "a command line asks for pages or for an outline, and not both" with scenarios {
-  with_library(() => {
+  with_library(tale_and_key(), () => {
     result = run_command(
       each(
         "in",
@@ -493,16 +486,9 @@ test "a command line asks for pages or for an outline, and not both" with scenar
   })
 }
 
-test "a library without headings has pages of the sizes that it always had" with scenarios {
-  with_textbooks(() => {
-    write_file(
-      "in/books.csv",
-      """
-        file,title,author,subjects,grades,audience
-        a.txt,Алгебр,,Байгаль,5,students
-        """,
-    )
-    write_file("in/a.txt", "#5 бодлого\n # тайлбар\n### гурав\nУс [[# нууц]] буцална.\n")
+test "a # that isn't a heading adds no contents or sections to the pages" with scenarios {
+  text = "#5 бодлого\n # тайлбар\n### гурав\nУс [[# нууц]] буцална.\n"
+  with_library(Sample { books: [("a.txt,Алгебр,,Байгаль,5,students", text)] }, () => {
     expect run_command("in out --teachers staff") == printed("""
       out: 1 book for students on 9 pages (6,123 bytes, largest 1,336)
       staff: 1 book for teachers on 10 pages (7,258 bytes, largest 1,535)
@@ -511,7 +497,7 @@ test "a library without headings has pages of the sizes that it always had" with
 }
 
 test "a shelf opens a book with headings on its contents, and its pages link back" with scenarios {
-  with_textbooks(() => {
+  with_library(textbooks(), () => {
     expect run_command("in out").exit_code == 0
     expect file_has("out/shelves/0/0-1.html", "href='../../contents/0/0-1.html'>Байгаль 5</a>")
     expect linked_titles("out/shelves/0/0-1.html") == "Үлгэр"
@@ -522,7 +508,7 @@ test "a shelf opens a book with headings on its contents, and its pages link bac
 }
 
 test "students who look up ус are led to the chapter and the lesson that teach it" with scenarios {
-  with_textbooks(() => {
+  with_library(textbooks(), () => {
     expect run_command("in out").exit_code == 0
     page = read_file("out/words/0/0-1.html") else panic("it was built")
     listing = between(page, ">ус</h2>\n", "<h2")[0]
@@ -536,31 +522,15 @@ test "students who look up ус are led to the chapter and the lesson that teach
 }
 
 test "an answer that doesn't close on its line is refused, whoever its book is for" with scenarios {
-  with_library(() => {
-    (path, text, line) = each(
-      ("in/a.txt", "1 + 1 = [[=2]]\n2 + 2 = [[=4\n]]\n", 2),
-      ("in/b.txt", "[[Нэг\nхоёр]]\n[[=3\n4]]\n", 3),
-    )
+  (sample, path, line) = each(
+    (tale_and_key("1 + 1 = [[=2]]\n2 + 2 = [[=4\n]]\n"), "in/a.txt", 2),
+    (tale_and_key("1 + 1 = [[=2]]\n", key: "[[Нэг\nхоёр]]\n[[=3\n4]]\n"), "in/b.txt", 3),
+  )
 
-    write_file("in/a.txt", "1 + 1 = [[=2]]\n")
-    write_file(path, text)
+  with_library(sample, () => {
     expect run_command(each("in out", "in --outline students"))
       == refusal("{path}, line {line}: this answer has to close with ]] on the line where it opens")
     expect read_file("out/index.html") is none
-  })
-}
-
-fn with_exercise(text: Str, scene: fn()) {
-  with_textbooks(() => {
-    write_file(
-      "in/books.csv",
-      """
-        file,title,author,subjects,grades,audience
-        a.txt,Дасгал,,Математик,2,students
-        """,
-    )
-    write_file("in/a.txt", text)
-    scene()
   })
 }
 
@@ -571,7 +541,7 @@ fn files_in(folder: Str) -> Map<Text, List<u8>> {
 }
 
 test "a row of sums has blanks for students, whatever its answers say" with scenarios {
-  with_exercise("Бодлого бод.\n2 + 3 = [[=5]], 4 + 4 = [[=8]].\nДууслаа.\n", () => {
+  with_library(exercise("Бодлого бод.\n2 + 3 = [[=5]], 4 + 4 = [[=8]].\nДууслаа.\n"), () => {
     expect run_command("in out --teachers staff") == printed("""
       out: 1 book for students on 7 pages (4,678 bytes, largest 1,023)
       staff: 1 book for teachers on 7 pages (4,947 bytes, largest 1,062)
@@ -593,7 +563,7 @@ test "a row of sums has blanks for students, whatever its answers say" with scen
 test "answers can stand alone, side by side, and next to headings and other marks" with scenarios {
   text = "[[=1]] + 1 = 2\r\n  [[= 12 ]]  \r\n3 [[=<]] 4\r\n[[=1]][[=0]] [[=]]\r\n"
     + "6 [[=7]] [[8]] 9 [[ =5]] 10\r\n## 2 [[=3]] + 4\r\n[[=# 5]]# 6"
-  with_exercise(text, () => {
+  with_library(exercise(text), () => {
     expect run_command("in out --teachers staff") == printed("""
       out: 1 book for students on 5 pages (3,285 bytes, largest 825)
       staff: 1 book for teachers on 5 pages (3,504 bytes, largest 888)
@@ -604,7 +574,7 @@ test "answers can stand alone, side by side, and next to headings and other mark
 
 test "a long row of sums is cut as if it had been typed that way" with scenarios {
   sums = List.filled_by(80, at => "{at + 1} + {at + 1} = [[={2 * (at + 1)}]]").join("; ")
-  with_exercise("Бод.\n{sums}.\n", () => {
+  with_library(exercise("Бод.\n{sums}.\n"), () => {
     expect run_command("in out --teachers staff --max-bytes 1500") == printed("""
       out: 1 book for students on 8 pages (6,226 bytes, largest 1,419)
       staff: 1 book for teachers on 8 pages (6,485 bytes, largest 1,420)
@@ -622,17 +592,16 @@ fn count_in_books(part: Str) -> Int {
   files_in("out/books").keys().filter_map(path => read_file(path)).sum(page => page.count(part))
 }
 
-test "with no spaces, a page still doesn't end inside a blank" with scenarios {
+test "a page doesn't end inside a blank, even with no space to end at" with scenarios {
   (sum, count) = each(("1+1=[[=2]];", 200), ("[[=1]],", 400))
-  with_exercise(sum.repeat(count), () => {
+  with_library(exercise(sum.repeat(count)), () => {
     expect run_command("in out --max-bytes 1500").exit_code == 0
     expect count_in_books("_____") == count
   })
 }
 
-test "nor inside a number" with scenarios {
-  with_exercise("{"125+130=[[=255]];".repeat(150)}\n", () => {
-    write_file("in/books.csv", "{catalog_header}a.txt,Дасгал,,Хэл,2,students\n")
+test "a page doesn't end inside a number, even with no space to end at" with scenarios {
+  with_library(exercise("{"125+130=[[=255]];".repeat(150)}\n", subject: "Хэл"), () => {
     expect run_command("in out --max-bytes 1500")
       == printed("out: 1 book for students on 7 pages (6,309 bytes, largest 1,419)")
     for part in ["125", "130", "_____"] { expect count_in_books(part) == 150 }
@@ -641,7 +610,7 @@ test "nor inside a number" with scenarios {
 
 test "an answer's marks separate words, and only teachers have its own" with scenarios {
   text = "# Ус\nУс [[=зуун]] хэмд буцална.\n## Үг [[=нөх]] бич\nсур[[=гуу]]ль\n[[=# Хариу]]\n"
-  with_exercise(text, () => {
+  with_library(exercise(text), () => {
     expect run_command("in --outline students") == printed("Дасгал\n  Ус (4)\n    Үг (4)")
     expect run_command("in --outline teachers") == printed("Дасгал\n  Ус (5)\n    Үг (7)")
 
@@ -654,56 +623,54 @@ test "an answer's marks separate words, and only teachers have its own" with sce
 const line_break_message = "a cell can't have a line break in it: look for a stray \" in this row"
 
 test "ditto marks in the catalog can't give students a teachers' book" with scenarios {
-  with_textbooks(() => {
-    write_file(
-      "in/books.csv",
-      """
-        file,title,author,subjects,grades,audience
-        nature.txt,Байгаль 5,Б. Бат,Байгаль,5,students
-        key.txt,Шалгалтын түлхүүр,",Байгаль,5,teachers
-        tale.txt,Усны эргэлт,",Байгаль,5,students
-        """,
-    )
+  sample = Sample {
+    books: [
+      ("nature.txt,Байгаль 5,Б. Бат,Байгаль,5,students", "Далайн ус давстай.\n"),
+      (`key.txt,Шалгалтын түлхүүр,",Байгаль,5,teachers`, "# Хариу\nТийм.\n"),
+      (`tale.txt,Усны эргэлт,",Байгаль,5,students`, "Тэмээ буга хоёр.\n"),
+    ],
+  }
+
+  with_library(sample, () => {
     expect run_command("in out") == refusal("in/books.csv, line 3: {line_break_message}")
     expect read_file("out/index.html") is none
   })
 }
 
-test "nor hide a row of the table of forms, even in a column that isn't read" with scenarios {
-  with_library(() => {
-    write_file(
-      "in/forms.csv",
-      "kind;form;base;note\r\nending;ын;;тийн ялгал\r\nending;ыг;;\"\r\nending;аас;;\"\r\n",
-    )
+test "ditto marks can't hide a row of the table of forms, even in a column that isn't read"
+    with scenarios {
+  forms = "kind;form;base;note\r\nending;ын;;тийн ялгал\r\nending;ыг;;\"\r\nending;аас;;\"\r\n"
+  with_library(Sample { ..tale_and_key(), forms }, () => {
     expect run_command("in --outline students")
       == refusal("in/forms.csv, line 3: {line_break_message}")
   })
 }
 
 test "a cell can have quoted commas and doubled quotes" with scenarios {
-  with_exercise("Ном, номын, номыг.\n", () => {
-    write_file("in/forms.csv", "kind,form,base\nending,-ын,\nending, ыг ,\n")
-    write_file(
-      "in/books.csv",
-      """
-        file,title,author,subjects,grades,audience
-        a.txt,"Ном, ""дэвтэр""\","Б. Бат, Д. Сүх",Хэл,2,students
-        """,
-    )
+  sample = Sample {
+    forms: "kind,form,base\nending,-ын,\nending, ыг ,\n",
+    books: [(`a.txt,"Ном, ""дэвтэр""","Б. Бат, Д. Сүх",Хэл,2,students`, "Ном, номын, номыг.\n")],
+  }
+
+  with_library(sample, () => {
     expect run_command("in out")
       == printed("out: 1 book for students on 6 pages (3,884 bytes, largest 703)")
   })
 }
 
 test "a form or a base with a number in it is refused" with scenarios {
-  with_exercise("Энэ ном 5-р ангид зориулагдсан. Модны өндөр 5 м.\n", () => {
-    (rows, line, cell) = each(
-      ("spelling,1-р,нэгдүгээр", 2, "1-р"),
-      ("spelling,м2,квадрат", 2, "м2"),
-      ("ending,-ны,\nspelling,квадрат,м²", 3, "м²"),
-    )
+  (rows, line, cell) = each(
+    ("spelling,1-р,нэгдүгээр", 2, "1-р"),
+    ("spelling,м2,квадрат", 2, "м2"),
+    ("ending,-ны,\nspelling,квадрат,м²", 3, "м²"),
+  )
 
-    write_file("in/forms.csv", "kind,form,base\n{rows}\n")
+  sample = Sample {
+    ..exercise("Энэ ном 5-р ангид зориулагдсан. Модны өндөр 5 м.\n"),
+    forms: "kind,form,base\n{rows}\n",
+  }
+
+  with_library(sample, () => {
     expect run_command("in out") == refusal("in/forms.csv, line {line}: \"{cell}\" isn't one word")
   })
 }
@@ -715,8 +682,8 @@ fn excerpts_in(folder: Str) -> List<Text> {
 }
 
 test "an excerpt stops at an answer, but not at typed underscores or brackets" with scenarios {
-  with_exercise("Ус [[=зуун]] хэмд буцална.\nУс урсана.\nНар _____ [тод] гэрэлтэнэ.\n", () => {
-    write_file("in/books.csv", "{catalog_header}a.txt,Дасгал,,Хэл,2,students\n")
+  text = "Ус [[=зуун]] хэмд буцална.\nУс урсана.\nНар _____ [тод] гэрэлтэнэ.\n"
+  with_library(exercise(text, subject: "Хэл"), () => {
     expect run_command("in out --teachers staff") == printed("""
       out: 1 book for students on 11 pages (7,628 bytes, largest 1,779)
       staff: 1 book for teachers on 12 pages (8,824 bytes, largest 1,982)
@@ -731,16 +698,16 @@ test "an excerpt stops at an answer, but not at typed underscores or brackets" w
 }
 
 test "a spelling exercise leaves other books' words where they were" with scenarios {
-  with_textbooks(() => {
-    write_file("in/forms.csv", "kind,form,base\nending,т,\nending,г,\nending,ийн,\nending,ийн,ь\n")
-    write_file(
-      "in/books.csv",
-      catalog_header
-        + "a.txt,Аялал,,Хэл,2,students\nb.txt,Бичиг,,Хэл,2,students\nc.txt,Дасгал,,Хэл,2,students\n",
-    )
-    write_file("in/a.txt", "Манай сургууль том.\nХот цэвэр.\n")
-    write_file("in/b.txt", "Сургуулийн хог.\n")
-    write_file("in/c.txt", "сургуул[[=ь]]\nхо[[=нь]]\n[[=хо]]ол\n")
+  sample = Sample {
+    forms: "kind,form,base\nending,т,\nending,г,\nending,ийн,\nending,ийн,ь\n",
+    books: [
+      ("a.txt,Аялал,,Хэл,2,students", "Манай сургууль том.\nХот цэвэр.\n"),
+      ("b.txt,Бичиг,,Хэл,2,students", "Сургуулийн хог.\n"),
+      ("c.txt,Дасгал,,Хэл,2,students", "сургуул[[=ь]]\nхо[[=нь]]\n[[=хо]]ол\n"),
+    ],
+  }
+
+  with_library(sample, () => {
     expect run_command("in out --teachers staff") == printed("""
       out: 3 books for students on 13 pages (9,736 bytes, largest 2,196)
       staff: 3 books for teachers on 15 pages (11,740 bytes, largest 2,544)

@@ -252,7 +252,7 @@ test "a small library keeps every rule" (library: List<Draft>, spare: u8) {
   check_rules(library, 1500 + Int(spare))
 }
 
-test "so does one that overflows its letters, words, paragraphs and shelves" {
+test "a library that overflows its letters, words, paragraphs and shelves keeps every rule" {
   has_headings = each(false, true)
   var rng = random.new(1), library = List<Draft>()
   for number in 0..20 {
