@@ -99,7 +99,7 @@ fn publish(source: Library, readers: Audience, folder: Path, max_bytes: Size) {
   Console.print("{folder}: {books} for {readers} on {page_count} ({sizes})")
 }
 
-fn main() -> u8 {
+pub fn main() -> u8 {
   options = cli.read<Options>("finding-pages") catch e { return cli.report(e) }
   run(options) catch failure {
     message: Text = match failure {
