@@ -77,6 +77,18 @@ test "a page doesn't end inside a number, even with no space to end at" with sce
   })
 }
 
+test "a number that's too long for any page is cut, and the next stays whole" with scenarios {
+  long = "1234567890".repeat(50)
+  sevens = "7".repeat(200)
+  with_library(exercise("Тоо:{long}+{sevens}=[[=8]]\n", subject: "Хэл"), () => {
+    expect run_command("in out --teachers staff --max-bytes 1000") == printed("""
+      out: 1 book for students on 9 pages (6,141 bytes, largest 920)
+      staff: 1 book for teachers on 9 pages (6,490 bytes, largest 920)
+      """)
+    expect count_in_books(long) == 0 and count_in_books(sevens) == 1
+  })
+}
+
 // The excerpts on an edition's first page of words, with their dots.
 fn excerpts_in(folder: Str) -> List<Text> {
   page = read_file("{folder}/words/0/0-1.html") else panic("it was built")
@@ -96,6 +108,20 @@ test "an excerpt stops at an answer, but not at typed underscores or brackets" w
     expect Set.of(excerpts_in("staff")) == Set.of(common + ["…зуун…"])
     expect file_has("out/books/0/0-1.html", ">Ус _____ хэмд буцална.</p>")
     expect file_has("staff/books/0/0-1.html", ">Ус [зуун] хэмд буцална.</p>")
+  })
+}
+
+test "an excerpt leaves out the spaces beside an answer" with scenarios {
+  text = "[[=1]]\n  Ус\u{a0}\t[[=\u{a0}зуун ]]\u{a0} хэмд  [[=]] буцална.\n[[=уур]]\n"
+  with_library(exercise(text, subject: "Хэл"), () => {
+    expect run_command("in out --teachers staff") == printed("""
+      out: 1 book for students on 8 pages (5,063 bytes, largest 995)
+      staff: 1 book for teachers on 9 pages (6,354 bytes, largest 1,358)
+      """)
+
+    for quoted in ["Ус…", "…хэмд…", "…буцална."] {
+      expect excerpts_in("out").has(quoted) and excerpts_in("staff").has(quoted)
+    }
   })
 }
 
@@ -131,6 +157,28 @@ test "a spelling exercise leaves other books' words where they were" with scenar
       for headword in ["хо", "хог", "хот", "сургуул"] {
         expect file_has("{folder}/words/0/0-1.html", ">{headword}</h2>")
       }
+    }
+  })
+}
+
+test "a heading's last word is a known word, unless it touches an answer" with scenarios {
+  sample = Sample {
+    forms: "kind,form,base\nending,т,\nending,г,\nending,ын,\n",
+    books: [
+      ("a.txt,Аялал,,Хэл,2,students", "Хот, хог, номын сан.\n"),
+      ("b.txt,Дасгал,,Хэл,2,students", "# Хо[[=нь]]\n## Ном [[=унших]]\n"),
+    ],
+  }
+
+  with_library(sample, () => {
+    expect run_command("in out --teachers staff") == printed("""
+      out: 2 books for students on 10 pages (7,396 bytes, largest 1,721)
+      staff: 2 books for teachers on 11 pages (8,987 bytes, largest 2,301)
+      """)
+
+    for page in ["out/words/0/0-1.html", "staff/words/0/0-1.html"] {
+      for headword in ["ном", "хог", "хот"] { expect file_has(page, ">{headword}</h2>") }
+      expect not file_has(page, ">номын</h2>")
     }
   })
 }

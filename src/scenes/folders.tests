@@ -50,6 +50,14 @@ test "a name in another case can't put the teachers' pages in the students' fold
   })
 }
 
+test "the two editions' folders can't be swapped" with scenarios {
+  with_library(tale_and_key(), () => {
+    expect run_command("in out --teachers staff").exit_code == 0
+    expect run_command("in staff --teachers out")
+      == refusal("staff isn't empty, and wasn't built for students")
+  })
+}
+
 test "a book that's marked for teachers later leaves no page behind" with scenarios {
   with_library(tale_and_key(), () => {
     expect run_command("in out").exit_code == 0

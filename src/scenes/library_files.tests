@@ -33,6 +33,20 @@ test "an answer that doesn't close on its line is refused, whoever its book is f
   })
 }
 
+test "an answer inside a teachers' passage is refused, at the outer mark" with scenarios {
+  with_library(exercise("Бод.\n[[Багшид:\n2 + 2 = [[=4]]\n]]\n"), () => {
+    expect run_command("in out")
+      == refusal("in/a.txt, line 2: this [[ has no partner, so it isn't clear what's for teachers")
+  })
+}
+
+test "an empty heading's line is counted by LF alone, even inside marks" with scenarios {
+  key = "Нэг\rхоёр\u{c}гурав [[=3]]\r\n[[Багшид\nтайлбар]]\n## [[=5]]\n"
+  with_library(tale_and_key(key: key), () => {
+    expect run_command("in out") == refusal("in/b.txt, line 4: this heading is empty")
+  })
+}
+
 test "a catalog that was saved empty leaves the last pages" with scenarios {
   with_library(tale_and_key(), () => {
     expect run_command("in out").exit_code == 0

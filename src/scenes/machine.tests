@@ -2,9 +2,11 @@
 import server/scenarios { CommandResult, main_host, read_file }
 import ../main
 
+pub const mongolian = "а б в г д е ё ж з и й к л м н о ө п р с т у ү ф х ц ч ш щ ъ ы ь э ю я"
+
 // A library for a test. Each book is its row of the catalog, and its text.
 pub data Sample {
-  alphabet: Text = "а б в г д е ё ж з и й к л м н о ө п р с т у ү ф х ц ч ш щ ъ ы ь э ю я",
+  alphabet: Text = mongolian,
   forms: Text = "kind,form,base\n",
   books: List<(Text, Text)>,
 }
@@ -20,13 +22,12 @@ pub fn with_library(sample: Sample, scene: fn()) {
     ("in/forms.csv", sample.forms),
     ("in/books.csv", sample.catalog()),
   ]
-  files = tables + sample.books.map(((row, text)) => ("in/{row.cut(',').0}", text))
-  scenarios.run(
-    main.main,
-    autostart: false,
-    files: files.map(file => (file.0[..], file.1.bytes)),
-    scene,
-  )
+  with_files(tables + sample.books.map(((row, text)) => ("in/{row.cut(',').0}", text)), scene)
+}
+
+pub fn with_files(texts: [(Text, Text)], scene: fn()) {
+  files = texts.map(((path, text)) => (path[..], text.bytes))
+  scenarios.run(main.main, autostart: false, files: files, scene)
 }
 
 // One book for students and one for teachers.
