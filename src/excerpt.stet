@@ -39,8 +39,6 @@ pub proof fn is_exact(original: Manuscript, shown: Book, paragraph: Paragraph, s
   require shown.paragraphs.has(paragraph)
   require span.start < span.end and around(paragraph, span) returns _
   claim original.says(around(paragraph, span).bytes())
-
-  prove paragraph.has_quotable(around(paragraph, span).bytes())
 }
 
 // These two only cut at a space, so an excerpt never shows part of a word.

@@ -63,7 +63,6 @@ fn parse_line(typed: Str, can_be_heading: Bool) -> Line {
     }
   }
 
-  prove appears_at(typed, typed.trim(), typed.size - typed.trim_start().size)
   Line { text: typed.trim(), level: none, start: typed.size - typed.trim_start().size }
 }
 

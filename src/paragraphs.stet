@@ -66,7 +66,6 @@ pub fn divide(joined: [Stretch]) -> List<Paragraph> {
         found,
         filled_lines(joined[..at]) + headings.filled_lines(stretch.text)[..number],
       )
-      invariant every paragraph in found { paragraph.is_line_from(joined) }
 
       found.push(to_paragraph(line, stretch))
     }

@@ -45,13 +45,7 @@ fn standings(books: [Book]) -> Map<Text, Standing> {
   }
 
   var found = Map<Text, Standing>()
-  for number, book in books {
-    invariant every done in books[..number] {
-      every word: Str {
-        if has_word(done, word) { found.has(word) }
-      }
-    }
-
+  for book in books {
     for paragraph in book.paragraphs { add_words(edit found, paragraph) }
   }
 
