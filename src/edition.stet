@@ -1,5 +1,8 @@
 // What one audience may see of the library. Pages are made from an Edition alone, so teachers'
 // material can't even affect the students' word groups, ranks or page numbers.
+//
+// `students_piece` and `teachers_piece` choose what's shown of each passage of a manuscript. Those
+// pieces are then joined into stretches, which are divided into a book's paragraphs.
 import unicode
 import ./audience { Audience }
 import ./catalog { Card }
@@ -15,6 +18,7 @@ pub type Edition { pub readonly readers: Audience, pub readonly books: List<Book
     every book in @books { is_only_for_students(book) }
   }
 
+// Whether it's a students' book, and `for_students` chose its text.
 spec fn is_only_for_students(book: Book) -> Bool {
   book.card.audience == :students and any original: Manuscript {
     for_students(original) returns _ and book == for_students(original)
@@ -54,7 +58,7 @@ fn for_students(book: Manuscript) -> Book {
 
 fn students_text(book: Manuscript) -> List<Stretch> {
   claim stretches.all_text(result) == book.passages.flat_map(passage => students_get(passage))
-  claim only_quote(result, book)
+  claim stretches_only_quote(result, book)
   claim if has_no_answer(book.passages) {
     are_just(result, book.passages.filter(passage => passage.kind == :unmarked))
   }
@@ -112,7 +116,7 @@ fn for_teachers(book: Manuscript) -> Book {
 
 fn teachers_text(book: Manuscript) -> List<Stretch> {
   claim stretches.all_text(result) == book.passages.flat_map(passage => teachers_get(passage))
-  claim only_quote(result, book)
+  claim stretches_only_quote(result, book)
   claim if has_no_answer(book.passages) { are_just(result, book.passages) }
 
   pieces = book.passages.map(teachers_piece)
@@ -151,7 +155,8 @@ pub spec fn Book.only_quotes(self, original: Manuscript) -> Bool {
   }
 }
 
-spec fn only_quote(joined: [Stretch], original: Manuscript) -> Bool {
+// The same, of a text that's yet to be divided into paragraphs.
+spec fn stretches_only_quote(joined: [Stretch], original: Manuscript) -> Bool {
   every stretch in joined {
     every quoted: [u8] {
       if stretch.has_quotable(quoted) { original.says(quoted) }
